@@ -1,0 +1,21 @@
+# Notes
+
+## Open questions about the spec
+SPEC.md is a brief, so these were decided here. Each gives today's answer.
+- **Does control of the chamber need sign-offs of its own?** No. It follows from the holdovers and the projected races, each of which was signed off.
+- **May a race be called leaning while some of its polls are open?** No. It's too early until the last ones close.
+- **Is a correction owed when a lean changes, or a count is corrected?** No, only when a projection is withdrawn. Every projection is taken to have been aired.
+- **Who may start or end a review?** Any one analyst on the roster. Ending one projects nothing, since the sign-offs have to be given again.
+- **Which of a district's counts is the new one?** The one that's fed in last. A feed that can reorder counts has to be put in order first.
+- **Does a count use up the estimate of uncounted votes?** No. The estimate stands until it's replaced, so a count that's too high by mistake can't make a race look finished. A count can bring its new estimate with it.
+
+## Rules that must always hold
+1. No race is projected before its last polls close.
+2. No race is projected without the required sign-offs, from separate people, for that candidate.
+3. No race leans or stays projected unless the votes meet the team's margin, and never for someone who is tied or behind.
+4. A district's new count replaces its previous one, so no vote is counted twice.
+5. A race under review counts for no party, and the seat categories add up to the chamber's size.
+6. A projection, of a race or of control, is never dropped or changed without a correction, which stays owed until it has been aired.
+7. An event that's refused changes nothing.
+
+## Other rules
