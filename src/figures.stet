@@ -8,7 +8,7 @@ pub type District = Size
 
 // The totals are kept as counts arrive, so that a count costs the same however many districts there
 // are. They're wider than Votes, so that no input can overflow them.
-pub type Returns {
+pub type Figures {
   pub readonly counts: List<List<Votes>>,  // for each district, each candidate's votes
   pub readonly estimates: List<Votes>,     // for each district, the votes that are left to count
   pub readonly totals: List<i128>,         // for each candidate
@@ -26,11 +26,11 @@ spec fn votes_for(candidate: Int, counts: [List<Votes>]) -> Int {
 }
 
 // Starts with nothing counted, and the votes that each district is expected to cast.
-pub fn Returns.new(candidates: Size, expected: [Votes]) -> Returns {
+pub fn Figures.new(candidates: Size, expected: [Votes]) -> Figures {
   claim result.estimates == expected and result.totals.size == candidates
   claim every total in result.totals { total == 0 }
 
-  Returns {
+  Figures {
     counts: List.filled(expected.size, List<Votes>.filled(candidates, 0)),
     estimates: copy expected,
     totals: List.filled(candidates, i128(0)),
@@ -38,9 +38,9 @@ pub fn Returns.new(candidates: Size, expected: [Votes]) -> Returns {
   }
 }
 
-pub fn Returns.counted(self) -> i128 { @totals.sum() }
+pub fn Figures.counted(self) -> i128 { @totals.sum() }
 
-pub fn Returns.replace_count(edit self, district: District, count: [Votes]) {
+pub fn Figures.replace_count(edit self, district: District, count: [Votes]) {
   require district < @counts.size and count.size == @totals.size
   claim @counts.size == (old @counts).size and @counts[district] == count
   claim every other in 0..@counts.size {
@@ -53,7 +53,7 @@ pub fn Returns.replace_count(edit self, district: District, count: [Votes]) {
   for candidate, votes in count { @totals[candidate] += i128(votes) - previous[candidate] }
 }
 
-pub fn Returns.replace_estimate(edit self, district: District, uncounted: Votes) {
+pub fn Figures.replace_estimate(edit self, district: District, uncounted: Votes) {
   require district < @estimates.size
   claim @estimates.size == (old @estimates).size and @estimates[district] == uncounted
   claim every other in 0..@estimates.size {

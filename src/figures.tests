@@ -1,0 +1,28 @@
+test "a district's new count replaces its previous one, even if it's lower" {
+  var figures = Figures.new(2, [500, 500])
+  figures.replace_count(0, [100, 40])
+  figures.replace_count(1, [5, 7])
+  figures.replace_count(0, [90, 60])
+  expect figures.totals == [95, 67] and figures.counted() == 162
+}
+
+test "a count that's sent twice is counted once" {
+  var figures = Figures.new(2, [500])
+  for _ in 0..2 { figures.replace_count(0, [100, 40]) }
+  expect figures.totals == [100, 40]
+}
+
+test "an estimate stands until it's replaced" {
+  var figures = Figures.new(2, [500, 300])
+  figures.replace_count(0, [100, 40])
+  expect figures.uncounted == 800
+  figures.replace_estimate(0, 360)
+  expect figures.uncounted == 660
+}
+
+test "the largest counts don't overflow" {
+  most = Int.max_value()
+  var figures = Figures.new(2, [most, most])
+  for district in 0..2 { figures.replace_count(district, [most, most]) }
+  expect figures.counted() == i128(most) * 4 and figures.uncounted == i128(most) * 2
+}
