@@ -1,0 +1,64 @@
+// The team's margin rules, and which candidate a race's votes support under one.
+import json { Json }
+import ./figures { Candidate, Figures, Votes }
+
+pub type Percent = Decimal(2) where 0 <= it <= 100
+
+// How far ahead of every rival a candidate has to be. All four conditions have to hold, and
+// whatever they say, a tie is no lead.
+pub data Margin {
+  lead_votes: Votes = 0,         // the lead is at least this many votes
+  lead_points: Percent = 0,      // the lead is at least this percentage of the votes counted
+  lead_over_uncounted: u16 = 0,  // the lead is more than this percentage of the votes left
+  counted: Percent = 0,          // at least this percentage of all the expected votes is counted
+}
+
+pub Margin is Json
+
+// A candidate with no rival meets every margin.
+pub spec fn meets(figures: Figures, margin: Margin, candidate: Int) -> Bool {
+  counted = figures.totals.sum()
+  0 <= candidate < figures.totals.size and every rival, rival_votes in figures.totals {
+    lead = figures.totals[candidate] - rival_votes
+    rival == candidate
+      or (lead > 0
+        and lead >= margin.lead_votes
+        and lead * 10_000 >= margin.lead_points.units * counted
+        and lead * 100 > margin.lead_over_uncounted * figures.uncounted
+        and counted * 10_000 >= margin.counted.units * (counted + figures.uncounted))
+  }
+}
+
+// Returns the candidate who meets this margin, if any does.
+pub fn Margin.met_by(self, figures: Figures) -> Candidate? {
+  claim every candidate: Candidate { (result == candidate) == meets(figures, self, candidate) }
+
+  // Nobody who is tied or behind is ever named.
+  claim if result is some(leader) {
+    every rival, votes in figures.totals { rival == leader or votes < figures.totals[leader] }
+  }
+
+  leader = try figures.totals.find_max_by(votes => votes)
+  counted = figures.counted()
+  for rival, votes in figures.totals {
+    lead = figures.totals[leader] - votes
+    if rival != leader and not @is_enough(lead, counted, figures.uncounted) { return none }
+  }
+
+  leader
+}
+
+// Percentages are multiplied out, so that nothing is rounded.
+fn Margin.is_enough(self, lead: i128, counted: i128, uncounted: i128) -> Bool {
+  lead >= max(@lead_votes, 1)
+    and lead * 10_000 >= counted * @lead_points.units
+    and lead * 100 > uncounted * @lead_over_uncounted
+    and counted * 10_000 >= (counted + uncounted) * @counted.units
+}
+
+pub fn Margin.asks_no_more_than(self, other: Margin) -> Bool {
+  @lead_votes <= other.lead_votes
+    and @lead_points <= other.lead_points
+    and @lead_over_uncounted <= other.lead_over_uncounted
+    and @counted <= other.counted
+}
