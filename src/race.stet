@@ -1,0 +1,196 @@
+// One race, and how it moves among too early, leaning, projected and under review.
+import ./figures { Candidate, District, Figures, Votes }
+import ./margins
+import ./policy { Policy, SignOff, SignOffs }
+import ./polls { Polls }
+
+pub type Status =
+  | too_early
+  | leaning(Candidate)
+  | projected(Candidate)
+  | under_review(owed: Correction?)
+
+// A projection that was withdrawn, which viewers haven't been told about yet.
+pub data Correction { candidate: Candidate, cause: Cause }
+
+pub type Cause = votes_changed | polls_open | sign_off_withdrawn | retracted
+
+pub type Update =
+  | clock(Moment)
+  | polls_close(District, Moment)
+  | count(District, count: List<Votes>, uncounted: Votes?)
+  | estimate(District, uncounted: Votes)
+  | sign_off(analyst: Text, SignOff)
+  | withdraw_sign_off(analyst: Text)
+  | retract
+  | correction_aired
+  | end_review
+
+pub table Refusal    | message: Str {
+  under_review       | "the race is under review"
+  not_under_review   | "the race isn't under review"
+  margin_not_met     | "that candidate doesn't meet the margin for a projection"
+  already_signed     | "that analyst has already signed off"
+  not_signed         | "that analyst has no sign-off to withdraw"
+  correction_owed    | "the correction has to be aired first"
+  no_correction_owed | "no correction is owed"
+}
+
+pub type Race {
+  pub readonly policy: Policy,
+  pub readonly figures: Figures,
+  pub readonly polls: Polls,
+  pub readonly sign_offs: SignOffs,
+  pub readonly status: Status,
+}
+  claim if @status is :leaning(leader) {
+    @polls.are_closed() and margins.meets(@figures, @policy.lean, leader)
+  }
+  claim if @status is :projected(winner) {
+    @polls.are_closed()
+      and @policy.is_signed_off(@sign_offs, winner)
+      and margins.meets(@figures, @policy.keep, winner)
+  }
+
+  // No sign-off outlasts a review.
+  claim if @status is :under_review(_) { @sign_offs.is_empty() }
+
+pub fn Race.new(
+  take policy: Policy,
+  take figures: Figures,
+  take closes: polls.ClosingTimes,
+) -> Race {
+  Race { policy, figures, polls: Polls.new(closes), sign_offs: Map(), status: :too_early }
+}
+
+// This is the only way to change a race.
+pub fn Race.apply(edit self, update: Update) fails Refusal {
+  claim if fails { identical(self, old self) }
+  claim identical(@policy, old @policy)
+
+  // A projection stands or becomes a correction, which stays owed until it's aired.
+  claim if old @status is :projected(winner) {
+    @status == :projected(winner)
+      or (@status is :under_review(some(owed)) and owed.candidate == winner)
+  }
+
+  claim if old @status is :under_review(some(_)) and update is not :correction_aired {
+    @status == old @status
+  }
+
+  // Nothing else makes a correction owed, and only an analyst ends a review.
+  claim if @status is :under_review(some(_)) {
+    old @status is :projected(_) or @status == old @status
+  }
+
+  claim if old @status is :under_review(_) and update is not :end_review {
+    @status is :under_review(_)
+  }
+
+  claim if update is :retract { @status is :under_review(_) }
+
+  // Outside a review, a race is newly projected exactly when it has all that a projection needs.
+  claim if succeeds and old @status is :too_early | :leaning(_) and update is not :retract {
+    every candidate: Candidate {
+      (@status == :projected(candidate))
+        == (@polls.are_closed()
+          and @policy.is_signed_off(@sign_offs, candidate)
+          and margins.meets(@figures, @policy.project, candidate))
+    }
+  }
+
+  // A sign-off only ever comes from its own analyst's update.
+  claim every analyst, given in @sign_offs {
+    (old @sign_offs).get(analyst) == given or update == :sign_off(analyst, given)
+  }
+
+  // Counts and estimates are never refused, and go to the district that they name.
+  claim if update is :count(district, count, _) { succeeds and @figures.counts[district] == count }
+  claim if update is :estimate(district, left) | :count(district, _, some(left)) {
+    succeeds and @figures.estimates[district] == left
+  }
+
+  claim if update is :clock(now) {
+    succeeds and @polls.now == now
+  } else {
+    @polls.now == old @polls.now
+  }
+
+  if @refusal(update) is some(reason) { fail reason }
+  match update {
+    :clock(now) => @polls.set_clock(now)
+    :polls_close(district, close) => @polls.reschedule(district, close)
+    :count(district, count, uncounted) => {
+      @figures.replace_count(district, count)
+      if uncounted is some(left) { @figures.replace_estimate(district, left) }
+    }
+    :estimate(district, uncounted) => @figures.replace_estimate(district, uncounted)
+    :sign_off(analyst, given) => @sign_offs[analyst] = given
+    :withdraw_sign_off(analyst) => _ = @sign_offs.swap_remove(analyst)
+    :retract => @status = :under_review(correction_for(@status, :retracted))
+    :correction_aired => @status = :under_review(none)
+    :end_review => @status = :too_early
+  }
+
+  // A sign-off lapses with the lead that it was given on, and doesn't come back if the lead does.
+  ahead = @policy.keep.met_by(@figures)
+  @sign_offs.retain((_, given) => given.candidate == ahead)
+
+  @status = next_status(@status, @policy, @figures, @polls, @sign_offs)
+  if @status is :under_review(_) { @sign_offs.clear() }
+}
+
+fn Race.refusal(self, update: Update) -> Refusal? {
+  match update {
+    :clock(_) | :polls_close(_, _) | :count(_, _, _) | :estimate(_, _) => none
+    :sign_off(_, _) | :retract if @status is :under_review(_) => :under_review
+    :sign_off(analyst, _) if @sign_offs.has(analyst) => :already_signed
+    :sign_off(_, given) if @policy.project.met_by(@figures) != given.candidate => :margin_not_met
+    :sign_off(_, _) | :retract => none
+    :withdraw_sign_off(analyst) => if @sign_offs.has(analyst) { none } else { :not_signed }
+    :correction_aired => if @status is :under_review(some(_)) { none } else { :no_correction_owed }
+    :end_review => match @status {
+      :under_review(none) => none
+      :under_review(some(_)) => :correction_owed
+      :too_early | :leaning(_) | :projected(_) => :not_under_review
+    }
+  }
+}
+
+fn correction_for(status: Status, cause: Cause) -> Correction? {
+  if status is :projected(candidate) { Correction { candidate, cause } } else { none }
+}
+
+fn next_status(
+  status: Status,
+  policy: Policy,
+  figures: Figures,
+  polls: Polls,
+  sign_offs: SignOffs,
+) -> Status {
+  match status {
+    :under_review(_) => status
+    :projected(winner) => {
+      cause: Cause = if not polls.are_closed() {
+        :polls_open
+      } else if policy.keep.met_by(figures) != winner {
+        :votes_changed
+      } else if not policy.is_signed_off(sign_offs, winner) {
+        :sign_off_withdrawn
+      } else {
+        return status
+      }
+
+      :under_review(correction_for(status, cause))
+    }
+    :too_early | :leaning(_) => {
+      if not polls.are_closed() { return :too_early }
+      if policy.project.met_by(figures) is some(winner)
+          and policy.is_signed_off(sign_offs, winner) {
+        return :projected(winner)
+      }
+
+      if policy.lean.met_by(figures) is some(leader) { :leaning(leader) } else { :too_early }
+    }
+  }
+}
