@@ -1,0 +1,192 @@
+// The seat tally, and what may be said about control of the chamber.
+import json { Json }
+
+// Parties are numbered from 0, in the order that the chamber lists them.
+pub type PartyNumber = Size
+
+pub data Party {
+  name: Text,
+  holdovers: Size = 0,        // its seats that aren't up for election
+  can_control: Bool = true,   // false for a label, such as Independent, that isn't a party
+  breaks_ties: Bool = false,  // whether exactly half of the seats gives it control
+}
+
+pub Party is Json
+
+// How a race counts in the tally. One that's under review has no party to count for.
+pub type Seat = too_early | leaning(PartyNumber) | projected(PartyNumber) | under_review
+
+pub data PartySeats { holdovers: Size, projected: Size, leaning: Size }
+pub data Tally { parties: List<PartySeats>, too_early: Size, under_review: Size }
+
+pub type Outcome = controlled_by(PartyNumber) | no_control
+
+pub type Control =
+  | undecided
+  | projected(Outcome)
+  | correction_owed(Outcome)  // This projection was withdrawn, and viewers haven't been told yet.
+
+pub type Chamber {
+  pub readonly size: Size,
+  pub readonly parties: List<Party>,
+  pub readonly seats: List<Seat>,  // for each race
+  pub readonly control: Control,
+}
+  claim @parties.sum(party => party.holdovers) + @seats.size == @size
+  claim every seat in @seats { is_known(seat, @parties.size) }
+  claim if @control is :projected(outcome) { is_certain(outcome, @size, @parties, @seats) }
+
+pub spec fn is_known(seat: Seat, parties: Int) -> Bool {
+  if seat is :leaning(party) | :projected(party) { party < parties } else { true }
+}
+
+// Whether the outcome holds however the seats that aren't projected turn out.
+spec fn is_certain(outcome: Outcome, size: Int, parties: [Party], seats: [Seat]) -> Bool {
+  open = seats.count(seat => seat is not :projected(_))
+  match outcome {
+    :controlled_by(number) => number < parties.size
+      and would_control(parties[number], seats.count(seat => seat == :projected(number)), size)
+    :no_control => every number, party in parties {
+      not would_control(party, seats.count(seat => seat == :projected(number)) + open, size)
+    }
+  }
+}
+
+spec fn would_control(party: Party, won: Int, size: Int) -> Bool {
+  held = party.holdovers + won
+  party.can_control and (held > size - held or (held == size - held and party.breaks_ties))
+}
+
+// Returns none unless the holdovers and the races fill the chamber exactly.
+pub fn Chamber.of(size: Size, take parties: List<Party>, races: Size) -> Chamber? {
+  claim (result is not none) == ((old parties).sum(party => party.holdovers) + races == size)
+  claim if result is some(made) {
+    made.size == size
+      and made.parties == old parties
+      and made.seats.size == races
+      and every seat in made.seats { seat is :too_early }
+  }
+
+  if parties.sum(party => i128(party.holdovers)) + races != size { return none }
+  seats = List<Seat>.filled(races, :too_early)
+  Chamber { size, control: fresh_control(size, parties, seats), parties, seats }
+}
+
+// Takes every seat at once, so that races that change together can't show a control between them.
+pub fn Chamber.update(edit self, take seats: List<Seat>) {
+  proved require seats.size == @seats.size and every seat in seats { is_known(seat, @parties.size) }
+  claim @seats == old seats and @parties == old @parties and @size == old @size
+
+  // A projection stands while it's certain, and otherwise becomes a correction, which stays owed.
+  claim match old @control {
+    :projected(outcome) => @control
+      == if is_certain(outcome, @size, @parties, @seats) {
+        :projected(outcome)
+      } else {
+        :correction_owed(outcome)
+      }
+    :correction_owed(_) => @control == old @control
+    :undecided => @control is not :correction_owed(_)
+  }
+
+  @seats = seats
+  match @control {
+    :undecided => @control = fresh_control(@size, @parties, @seats)
+    :projected(outcome) => if not holds(outcome, @size, @parties, @seats) {
+      @control = :correction_owed(outcome)
+    }
+    :correction_owed(_) => {}
+  }
+}
+
+// Returns false if no correction was owed.
+pub fn Chamber.correction_aired(edit self) -> Bool {
+  claim result == (old @control is :correction_owed(_))
+  claim @control is not :correction_owed(_) and (result or @control == old @control)
+  claim self == Chamber { ..old self, control: @control }
+
+  if @control is not :correction_owed(_) { return false }
+  @control = fresh_control(@size, @parties, @seats)
+  true
+}
+
+pub fn Chamber.tally(self) -> Tally {
+  claim result.parties.sum(row => row.holdovers + row.projected + row.leaning)
+      + result.too_early
+      + result.under_review
+    == @size
+  claim result.parties.size == @parties.size
+  claim every number, row in result.parties {
+    row.holdovers == @parties[number].holdovers
+      and row.projected == @seats.count(seat => seat == :projected(number))
+      and row.leaning == @seats.count(seat => seat == :leaning(number))
+  }
+
+  claim result.too_early == @seats.count(seat => seat is :too_early)
+  claim result.under_review == @seats.count(seat => seat is :under_review)
+
+  var parties =
+    @parties.map(party => PartySeats { holdovers: party.holdovers, projected: 0, leaning: 0 })
+  var too_early: Size = 0, under_review: Size = 0
+  for at, seat in @seats {
+    invariant parties.sum(row => row.holdovers + row.projected + row.leaning)
+        + too_early
+        + under_review
+      == @parties.sum(party => party.holdovers) + at
+
+    match seat {
+      :too_early => too_early += 1
+      :leaning(party) => parties[party].leaning += 1
+      :projected(party) => parties[party].projected += 1
+      :under_review => under_review += 1
+    }
+  }
+
+  Tally { parties, too_early, under_review }
+}
+
+fn fresh_control(size: Size, parties: [Party], seats: [Seat]) -> Control {
+  claim match result {
+    :projected(outcome) => is_certain(outcome, size, parties, seats)
+    :undecided => every outcome: Outcome { not is_certain(outcome, size, parties, seats) }
+    :correction_owed(_) => false
+  }
+
+  for number in 0..parties.size {
+    invariant every earlier in 0..number {
+      not is_certain(:controlled_by(earlier), size, parties, seats)
+    }
+
+    if holds(:controlled_by(number), size, parties, seats) {
+      return :projected(:controlled_by(number))
+    }
+  }
+
+  if holds(:no_control, size, parties, seats) { :projected(:no_control) } else { :undecided }
+}
+
+fn holds(outcome: Outcome, size: Size, parties: [Party], seats: [Seat]) -> Bool {
+  claim result == is_certain(outcome, size, parties, seats)
+
+  match outcome {
+    :controlled_by(number) =>
+      parties.get(number) is some(party) and party.is_in_control(won_by(number, seats), size)
+    :no_control => {
+      open = seats.count(seat => seat is not :projected(_))
+      for number, party in parties {
+        if party.is_in_control(won_by(number, seats) + open, size) { return false }
+      }
+
+      true
+    }
+  }
+}
+
+fn won_by(party: PartyNumber, seats: [Seat]) -> Size {
+  seats.count(seat => seat == :projected(party))
+}
+
+fn Party.is_in_control(self, won: Int, size: Size) -> Bool {
+  needed = if @breaks_ties { size.ceil_div(2) } else { size / 2 + 1 }
+  @can_control and @holdovers + won >= needed
+}
