@@ -1,0 +1,100 @@
+// What the team supplies before the night begins, and the checks on it.
+import json { Json }
+import unicode
+import ./chamber { Party }
+import ./figures { Votes }
+import ./policy { Policy }
+
+pub data Setup {
+  chamber: Text,  // as it's said on air, such as "the Senate"
+  seats: Size,
+  parties: List<Party>,
+  analysts: List<Analyst>,
+  policy: Policy,
+  races: List<RaceSetup>,  // Each fills one seat.
+}
+
+pub data Analyst { name: Text, role: Text }
+
+pub data RaceSetup {
+  name: Text,
+  candidates: List<CandidateSetup>,
+  districts: List<DistrictSetup>,
+  policy: Policy? = none,  // replaces the setup's policy for this race
+}
+
+pub data CandidateSetup { name: Text, party: Text }
+pub data DistrictSetup { name: Text, polls_close: Moment, expected_votes: Votes }
+
+pub Setup is Json
+
+pub type Problem =
+  | unreadable_name(Text)
+  | repeated_name(Text)
+  | unknown_party(Text)
+  | empty_race(Text)
+  | too_few_analysts(role: Text)
+  | several_tie_breakers
+  | seats_do_not_add_up
+
+pub Problem is Shown {
+  fn text(self) -> Text {
+    match self {
+      :unreadable_name(name) => "the name {json.quote(name)} is blank, or has a control character"
+      :repeated_name(name) => "{json.quote(name)} is listed twice"
+      :unknown_party(name) => "there's no party {json.quote(name)}"
+      :empty_race(name) => "the race {json.quote(name)} needs a candidate and a district"
+      :too_few_analysts(role) => "too few people have the role {json.quote(role)} to sign off"
+      :several_tie_breakers => "only one party can break ties"
+      :seats_do_not_add_up => "the holdovers and the races don't add up to the chamber's seats"
+    }
+  }
+}
+
+pub fn Setup.check(self) fails Problem {
+  check_names([@chamber])
+  check_names(@parties.map(party => party.name))
+  check_names(@analysts.map(analyst => analyst.name))
+  check_names(@races.map(race => race.name))
+  if @parties.count(party => party.breaks_ties) > 1 { fail :several_tie_breakers }
+  check_roles(@policy, @analysts)
+
+  for race in @races {
+    if race.candidates.is_empty() or race.districts.is_empty() { fail :empty_race(race.name) }
+    check_names(race.candidates.map(candidate => candidate.name))
+    check_names(race.districts.map(district => district.name))
+    if race.policy is some(policy) { check_roles(policy, @analysts) }
+  }
+}
+
+// A line break in a name could forge a line of the script. Names are compared as people read them,
+// so that one person can't be on the roster as both "Ann" and "ann", and sign off twice.
+fn check_names(names: [Text]) fails Problem {
+  var seen = Set<Text>()
+  for name in names {
+    key = reading_key(name)
+    if key.is_blank() or name.chars.any(c => c.is_unsafe_to_print() or c is '\n' | '\t') {
+      fail :unreadable_name(name)
+    }
+
+    if seen.has(key) { fail :repeated_name(name) }
+    seen.add(key)
+  }
+}
+
+// Invisible characters, which come along when a name is pasted, don't make it a different name.
+fn reading_key(name: Str) -> Text {
+  var visible = ""
+  for c in name.chars {
+    if not unicode.is_default_ignorable(c) { visible.push_char(c) }
+  }
+
+  unicode.name_key(visible)
+}
+
+// A misspelled role would otherwise be found on the night, when no race could be projected.
+fn check_roles(policy: Policy, analysts: [Analyst]) fails Problem {
+  for role, needed in policy.sign_offs {
+    if analysts.count(analyst => analyst.role == role) < needed { fail :too_few_analysts(role) }
+  }
+}

@@ -1,0 +1,54 @@
+import ./samples { demo_setup }
+
+test "the demo's setup passes" { demo_setup().check() }
+
+test "one person can't be on the roster twice, however it's spelled" {
+  var setup = demo_setup()
+  name: Text = each("Ann", "ANN", " ann ", "A\u{200B}nn")
+  setup.analysts.push(Analyst { name, role: "editor" })
+  expect setup.check() fails Problem.repeated_name(name)
+}
+
+test "parties, races, candidates and districts can't share a name" {
+  var setup = demo_setup()
+  match each(0..4) {
+    0 => setup.parties[0].name = setup.parties[1].name
+    1 => setup.races[0].name = setup.races[1].name
+    2 => setup.races[1].candidates[0].name = "Eng"
+    else => setup.races[0].districts[0].name = "Hills"
+  }
+
+  expect setup.check() fails :repeated_name(_)
+}
+
+test "a name has to be fit to read on air" {
+  var setup = demo_setup()
+  name: Text =
+    each("", " ", "Ames\nWe project", "Ames\r", "Ames\u{1B}[2J", "Ames\u{2028}We project")
+  setup.races[0].candidates[0].name = name
+  expect setup.check() fails Problem.unreadable_name(name)
+}
+
+test "a race needs a candidate and a district" {
+  var setup = demo_setup()
+  if each(true, false) {
+    setup.races[1].candidates.clear()
+  } else {
+    setup.races[1].districts.clear()
+  }
+
+  expect setup.check() fails :empty_race("South")
+}
+
+test "the roster has to be able to meet every policy" {
+  var setup = demo_setup()
+  policy = Policy { ..setup.policy, sign_offs: Map.of_pairs([("editor", 2)]) }
+  if each(true, false) { setup.policy = policy } else { setup.races[1].policy = policy }
+  expect setup.check() fails :too_few_analysts("editor")
+}
+
+test "only one party breaks ties" {
+  var setup = demo_setup()
+  for edit party in setup.parties { party.breaks_ties = true }
+  expect setup.check() fails :several_tie_breakers
+}
