@@ -1,0 +1,56 @@
+// One race's names, and the numbers that they stand for.
+import ./chamber { Party, PartyNumber, Seat }
+import ./events { Refusal }
+import ./figures { Candidate, District, Votes }
+import ./race { Status }
+import ./setup { Problem, RaceSetup }
+
+pub data Nominee { name: Text, party: PartyNumber }
+
+pub type Ballot {
+  pub readonly name: Text,
+  pub readonly nominees: List<Nominee>,  // for each candidate
+  districts: Map<Text, District>,
+}
+
+pub fn Ballot.new(race: RaceSetup, parties: [Party]) -> Ballot fails Problem {
+  claim if succeeds {
+    every nominee in result.nominees { nominee.party < parties.size }
+  }
+
+  var nominees = List<Nominee>(), districts = Map<Text, District>()
+  for candidate in race.candidates {
+    party = parties.find_where(party => party.name == candidate.party)
+      else fail :unknown_party(candidate.party)
+    nominees.push(Nominee { name: candidate.name, party })
+  }
+
+  for number, district in race.districts { districts[district.name] = number }
+  Ballot { name: race.name, nominees, districts }
+}
+
+pub fn Ballot.district(self, name: Str) -> District fails Refusal {
+  @districts.get(name) else fail :unknown_district(name)
+}
+
+pub fn Ballot.candidate(self, name: Str) -> Candidate fails Refusal {
+  @nominees.find_where(nominee => nominee.name == name) else fail :unknown_candidate(name)
+}
+
+// Puts a count in the candidates' order. It has to list them all, since taking a missing one as 0
+// would hand their rival a lead.
+pub fn Ballot.count(self, votes: Map<Text, Votes>) -> List<Votes> fails Refusal {
+  for name, _ in votes { _ = @candidate(name) }
+  @nominees.map(
+    nominee => votes.get(nominee.name) else fail Refusal.missing_candidate(nominee.name)
+  )
+}
+
+pub fn Ballot.seat(self, status: Status) -> Seat {
+  match status {
+    :too_early => :too_early
+    :leaning(candidate) => :leaning(@nominees[candidate].party)
+    :projected(candidate) => :projected(@nominees[candidate].party)
+    :under_review(_) => :under_review
+  }
+}

@@ -1,0 +1,55 @@
+// What can be fed to the desk, and why it may be refused. Events name things as the setup does.
+import json { Json }
+import ./figures { Votes }
+import ./race
+
+// In JSON, the member "type" says which case an event is.
+pub type Event =
+  | clock(ClockReading)
+  | polls_close(ClosingTime)
+  | count(Count)
+  | estimate(Estimate)
+  | sign_off(SignOff)
+  | withdraw_sign_off(Decision)
+  | retract(Decision)
+  | end_review(Decision)
+  | correction_aired(Aired)
+  | control_correction_aired
+
+pub Event is Json { tag = :member("type") }
+
+// Setting the clock back can withdraw projections, so it has to be asked for.
+pub data ClockReading { now: Moment, set_back: Bool = false }
+
+pub data ClosingTime { race: Text, district: Text, at: Moment }
+
+// `votes` is the district's whole count so far, by candidate. `uncounted` replaces its estimate.
+pub data Count { race: Text, district: Text, votes: Map<Text, Votes>, uncounted: Votes? = none }
+
+pub data Estimate { race: Text, district: Text, uncounted: Votes }
+pub data SignOff { race: Text, analyst: Text, candidate: Text }
+pub data Decision { race: Text, analyst: Text }
+pub data Aired { race: Text }
+
+pub type Refusal =
+  | unknown_race(Text)
+  | unknown_district(Text)
+  | unknown_candidate(Text)
+  | unknown_analyst(Text)
+  | missing_candidate(Text)
+  | clock_went_back
+  | not_allowed(race.Refusal)
+
+pub Refusal is Shown {
+  fn text(self) -> Text {
+    match self {
+      :unknown_race(name) => "there's no race {json.quote(name)}"
+      :unknown_district(name) => "that race has no district {json.quote(name)}"
+      :unknown_candidate(name) => "that race has no candidate {json.quote(name)}"
+      :unknown_analyst(name) => "{json.quote(name)} isn't on the roster"
+      :missing_candidate(name) => "the count leaves out {json.quote(name)}"
+      :clock_went_back => "the clock can't go back without set_back"
+      :not_allowed(reason) => reason.message
+    }
+  }
+}
