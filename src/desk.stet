@@ -1,0 +1,207 @@
+// The library's entry point. A Desk folds events into the state of every race and of the chamber.
+import ./ballot { Ballot }
+import ./chamber { Chamber, Seat }
+import ./events { Decision, Event, Refusal }
+import ./figures { Figures }
+import ./policy { SignOff }
+import ./race { Race, Status, Update }
+import ./setup { Problem, Setup }
+
+// Races are numbered from 0, in the order that the setup lists them.
+pub type RaceNumber = Size
+
+// Something that a presenter may talk about.
+pub type Subject = race(RaceNumber) | tally | control
+
+pub type Desk {
+  pub readonly chamber_name: Text,
+  pub readonly chamber: Chamber,
+  pub readonly ballots: List<Ballot>,  // for each race
+  pub readonly races: List<Race>,
+  pub readonly roles: Map<Text, Text>,  // for each analyst on the roster
+  pub readonly now: Moment?,
+  race_numbers: Map<Text, RaceNumber>,
+}
+  claim @ballots.size == @races.size and @chamber.seats.size == @races.size
+  claim every ballot in @ballots {
+    every nominee in ballot.nominees { nominee.party < @chamber.parties.size }
+  }
+
+  // The chamber counts every race as it stands now, and one that's under review for no party.
+  claim every number, race in @races {
+    counts_as(@ballots[number], race.status, @chamber.seats[number])
+  }
+
+  // Every race goes by the desk's clock, and by sign-offs from its roster, in their real roles.
+  claim every race in @races { race.polls.now == @now }
+  claim every race in @races {
+    every analyst, given in race.sign_offs { @roles.get(analyst) == given.role }
+  }
+
+spec fn counts_as(ballot: Ballot, status: Status, seat: Seat) -> Bool {
+  match status {
+    :too_early => seat is :too_early
+    :leaning(leader) => seat is :leaning(party) and ballot.nominees.get(leader)?.party == party
+    :projected(winner) => seat is :projected(party) and ballot.nominees.get(winner)?.party == party
+    :under_review(_) => seat is :under_review
+  }
+}
+
+pub fn Desk.new(setup: Setup) -> Desk fails Problem {
+  setup.check()
+  chamber = Chamber.of(setup.seats, setup.parties, setup.races.size) else fail :seats_do_not_add_up
+
+  var ballots = List<Ballot>(), races = List<Race>(), race_numbers = Map<Text, RaceNumber>()
+  for number, race in setup.races {
+    invariant every made in races { made.sign_offs.is_empty() }
+
+    figures =
+      Figures.new(race.candidates.size, race.districts.map(district => district.expected_votes))
+    closes = race.districts.map(district => district.polls_close)
+    ballots.push(Ballot.new(race, setup.parties))
+    races.push(Race.new(race.policy else setup.policy, figures, closes))
+    race_numbers[race.name] = number
+  }
+
+  roles = Map<Text, Text>.of(setup.analysts, analyst => (analyst.name, analyst.role))
+  Desk { chamber_name: setup.chamber, chamber, ballots, races, roles, now: none, race_numbers }
+}
+
+// Every subject, in the order of a full script.
+pub fn Desk.subjects(self) -> List<Subject> {
+  List<Subject>.filled_by(@races.size, number => :race(number)) + [:tally, :control]
+}
+
+// Applies one event, and returns the subjects whose state it changed.
+pub fn Desk.apply(edit self, event: Event) -> List<Subject> fails Refusal {
+  claim if fails { identical(self, old self) }
+  claim @races.size == (old @races).size
+
+  // No projection is dropped without a correction, and no correction without being aired.
+  claim every number, was in old @races {
+    status = @races[number].status
+    match was.status {
+      :projected(winner) =>
+        status == was.status or (status is :under_review(some(owed)) and owed.candidate == winner)
+      :under_review(some(_)) => status == was.status or event is :correction_aired(_)
+      else => true
+    }
+  }
+
+  claim match old @chamber.control {
+    :projected(outcome) =>
+      @chamber.control == :projected(outcome) or @chamber.control == :correction_owed(outcome)
+    :correction_owed(outcome) =>
+      @chamber.control == :correction_owed(outcome) or event is :control_correction_aired
+    :undecided => true
+  }
+
+  // Every change to a race or to control is reported.
+  claim if succeeds {
+    every number, race in @races {
+      race.status == (old @races)[number].status or result.has(:race(number))
+    }
+  }
+
+  claim if succeeds {
+    @chamber.control == old @chamber.control or result.has(:control)
+  }
+
+  control_before = @chamber.control
+  var changed = List<Subject>()
+  match @resolve(event) {
+    :set_clock(now) => {
+      @now = now
+      for number in 0..@races.size {
+        is_changed = update_race(edit @races[number], :clock(now)) catch _ {
+          panic("a race never refuses the clock")
+        }
+
+        if is_changed { changed.push(:race(number)) }
+      }
+    }
+    :update(number, update) => {
+      is_changed = update_race(edit @races[number], update) catch e { fail Refusal.not_allowed(e) }
+      if is_changed { changed.push(:race(number)) }
+    }
+    :air_control_correction => if not @chamber.correction_aired() {
+      fail :not_allowed(:no_correction_owed)
+    }
+  }
+
+  if not changed.is_empty() {
+    tally_before = @chamber.tally()
+    @chamber.update(
+      List.filled_by(@races.size, number => @ballots[number].seat(@races[number].status))
+    )
+    if @chamber.tally() != tally_before { changed.push(:tally) }
+  }
+
+  if @chamber.control != control_before { changed.push(:control) }
+  changed
+}
+
+// Returns whether the race's status changed.
+fn update_race(edit race: Race, update: Update) -> Bool {
+  before = race.status
+  race.apply(update)
+  race.status != before
+}
+
+// An event whose names have been looked up.
+type Action = set_clock(Moment) | update(RaceNumber, Update) | air_control_correction
+
+fn Desk.resolve(self, event: Event) -> Action fails Refusal {
+  match event {
+    :clock(reading) => {
+      if @now is some(now) and reading.now < now and not reading.set_back { fail :clock_went_back }
+      :set_clock(reading.now)
+    }
+    :polls_close(closing) => {
+      number = @race_number(closing.race)
+      :update(number, :polls_close(@ballots[number].district(closing.district), closing.at))
+    }
+    :count(count) => {
+      number = @race_number(count.race)
+      ballot = @ballots[number]
+      :update(
+        number,
+        :count(ballot.district(count.district), ballot.count(count.votes), count.uncounted),
+      )
+    }
+    :estimate(estimate) => {
+      number = @race_number(estimate.race)
+      :update(number, :estimate(@ballots[number].district(estimate.district), estimate.uncounted))
+    }
+    :sign_off(signed) => {
+      number = @race_number(signed.race)
+      given = SignOff {
+        role: @role(signed.analyst),
+        candidate: @ballots[number].candidate(signed.candidate),
+      }
+
+      :update(number, :sign_off(signed.analyst, given))
+    }
+    :withdraw_sign_off(decision) =>
+      :update(@decided_race(decision), :withdraw_sign_off(decision.analyst))
+    :retract(decision) => :update(@decided_race(decision), :retract)
+    :end_review(decision) => :update(@decided_race(decision), :end_review)
+    :correction_aired(aired) => :update(@race_number(aired.race), :correction_aired)
+    :control_correction_aired => :air_control_correction
+  }
+}
+
+pub fn Desk.race_number(self, name: Str) -> RaceNumber fails Refusal {
+  @race_numbers.get(name) else fail :unknown_race(name)
+}
+
+fn Desk.role(self, analyst: Str) -> Text fails Refusal {
+  @roles.get(analyst) else fail :unknown_analyst(analyst)
+}
+
+// Only someone on the roster can make a decision.
+fn Desk.decided_race(self, decision: Decision) -> RaceNumber fails Refusal {
+  number = @race_number(decision.race)
+  _ = @role(decision.analyst)
+  number
+}

@@ -1,0 +1,48 @@
+import ./samples { demo_setup, desk_before_close, feed, last_close }
+
+test "the seats have to add up" {
+  expect Desk.new(Setup { ..demo_setup(), seats: each(4, 6) }) fails :seats_do_not_add_up
+}
+
+test "a projection moves the tally and control, and a retraction takes both back" {
+  var desk = desk_before_close()
+  expect feed(edit desk, last_close) == [:race(0), :tally, :control]
+  expect desk.chamber.control == :projected(:controlled_by(0))
+
+  expect feed(edit desk, `{"type":"retract","race":"North","analyst":"Bo"}`)
+    == [:race(0), :tally, :control]
+  expect desk.chamber.seats == [:under_review, :too_early]
+  expect desk.chamber.control == :correction_owed(:controlled_by(0))
+
+  expect feed(edit desk, `{"type":"correction_aired","race":"North"}`) == [:race(0)]
+  expect feed(edit desk, `{"type":"control_correction_aired"}`) == [:control]
+  expect desk.chamber.control == :undecided
+}
+
+test "a clock that ran ahead can be set back, but only on purpose" {
+  var desk = desk_before_close()
+  _ = feed(edit desk, `{"type":"clock","now":"9999-01-01T00:00:00Z"}`)
+  expect feed(edit desk, last_close) fails Refusal.clock_went_back
+  _ = feed(edit desk, `{"type":"clock","now":"2026-11-03T20:30:00-05:00","set_back":true}`)
+  expect desk.races[0].status is :under_review(some(owed)) and owed.cause == :polls_open
+}
+
+test "only people on the roster make decisions" {
+  var desk = desk_before_close()
+  kind = each("withdraw_sign_off", "retract", "end_review")
+  expect feed(
+    edit desk,
+    `{"type":"KIND","race":"North","analyst":"Zed"}`.replace("KIND", kind),
+  ) fails Refusal.unknown_analyst("Zed")
+  expect feed(
+    edit desk,
+    `{"type":"sign_off","race":"North","analyst":"ann","candidate":"Ames"}`,
+  ) fails Refusal.unknown_analyst("ann")
+}
+
+test "a race can have a policy of its own" {
+  var demo = demo_setup()
+  own = policy.Policy { ..demo.policy, sign_offs: Map.of_pairs([("analyst", 2)]) }
+  demo.races[1].policy = own
+  expect Desk.new(demo).races.map(race => race.policy) == [demo.policy, own]
+}
