@@ -1,0 +1,105 @@
+// The words that a presenter may use. They quote no vote counts, so a corrected count that leaves a
+// race's status alone makes nothing that was said untrue.
+import ./ballot { Ballot }
+import ./chamber { Outcome, Party }
+import ./desk { Desk, RaceNumber, Subject }
+import ./figures { Candidate }
+import ./race { Cause }
+
+pub data Wording {
+  permitted: Text,
+  correction: Text? = none,  // has to be read on air
+}
+
+pub fn about(desk: Desk, subject: Subject) -> Wording {
+  // A correction is given exactly while one is owed.
+  claim (result.correction is not none) == match subject {
+    :race(number) => desk.races[number].status is :under_review(some(_))
+    :tally => false
+    :control => desk.chamber.control is :correction_owed(_)
+  }
+
+  match subject {
+    :race(number) => about_race(desk, number)
+    :tally => Wording { permitted: tally_text(desk) }
+    :control => about_control(desk)
+  }
+}
+
+fn about_race(desk: Desk, number: RaceNumber) -> Wording {
+  ballot = desk.ballots[number]
+  parties = desk.chamber.parties
+  match desk.races[number].status {
+    :too_early => Wording { permitted: "{ballot.name} is too early to call." }
+    :leaning(leader) => Wording {
+      permitted: "{ballot.name} is leaning to {title(ballot, parties, leader)}. That is not a projection.",
+    }
+    :projected(winner) => Wording {
+      permitted: "We project that {title(ballot, parties, winner)} will win {ballot.name}.",
+    }
+    :under_review(owed) => Wording {
+      permitted: "{ballot.name} is under review, and counts for no party.",
+      correction: owed.map(correction => {
+        claimed = "{title(ballot, parties, correction.candidate)} would win {ballot.name}"
+        withdrawal(claimed, reason(correction.cause))
+      }),
+    }
+  }
+}
+
+fn title(ballot: Ballot, parties: [Party], candidate: Candidate) -> Text {
+  nominee = ballot.nominees[candidate]
+  "{nominee.name} ({parties[nominee.party].name})"
+}
+
+// These are in the past tense, so that they're still true if the correction waits for airtime.
+table reason(cause: Cause) -> Str {
+  :votes_changed      => "the vote figures changed"
+  :polls_open         => "voting there had not ended"
+  :sign_off_withdrawn => "it lost the approval that we require"
+  :retracted          => "our decision desk called for a review"
+}
+
+fn withdrawal(claimed: Str, because: Str) -> Text {
+  "Earlier we projected that {claimed}. We have withdrawn that projection, because {because}."
+}
+
+fn about_control(desk: Desk) -> Wording {
+  name = desk.chamber_name
+  match desk.chamber.control {
+    :undecided => Wording { permitted: "It is too early to say who will control {name}." }
+    :projected(outcome) => Wording {
+      permitted: "We project that {controller(desk, outcome)} will control {name}.",
+    }
+    :correction_owed(outcome) => Wording {
+      permitted: "Control of {name} is under review.",
+      correction: withdrawal(
+        "{controller(desk, outcome)} would control {name}",
+        "a race that it relied on went under review",
+      ),
+    }
+  }
+}
+
+fn controller(desk: Desk, outcome: Outcome) -> Str {
+  match outcome {
+    :controlled_by(party) => desk.chamber.parties[party].name
+    :no_control => "no party"
+  }
+}
+
+fn tally_text(desk: Desk) -> Text {
+  tally = desk.chamber.tally()
+  var held = List<Text>(), leaning = List<Text>()
+  for number, seats in tally.parties {
+    party = desk.chamber.parties[number].name
+    held.push("{party} {seats.holdovers + seats.projected}")
+    if seats.leaning > 0 { leaning.push("{party} {seats.leaning}") }
+  }
+
+  var text = "Seats in {desk.chamber_name}, held over or projected: {held.join(", ")}."
+  if not leaning.is_empty() { text.add(" Leaning: {leaning.join(", ")}.") }
+  if tally.too_early > 0 { text.add(" Too early: {tally.too_early}.") }
+  if tally.under_review > 0 { text.add(" Under review: {tally.under_review}.") }
+  text + " Total: {desk.chamber.size}."
+}
