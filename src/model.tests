@@ -1,0 +1,241 @@
+// Runs long random nights through a Desk and through a slow model, which keeps no totals and calls
+// none of the library's rules.
+import json
+import random
+import ./desk { Desk, Subject }
+import ./events { Event }
+import ./figures { Votes }
+import ./setup { Setup }
+import ./wording
+
+// Three races and one Red holdover fill four seats. Candidate 0 is Red, and candidate 1 is Blue.
+const parties: List<Text> = ["Red", "Blue"]
+const staff: List<Text> = ["Ann", "Bo", "Cy", "Ed"]  // Ed is the editor.
+
+fn hour(n: Int) -> Moment { Moment.epoch() + 1h * n }
+
+fn new_desk() -> Desk {
+  race = `
+    {"name": "NAME",
+    "candidates": [{"name": "0", "party": "Red"}, {"name": "1", "party": "Blue"}],
+    "districts": [{"name": "0", "polls_close": "1970-01-01T02:00:00Z", "expected_votes": 40},
+                  {"name": "1", "polls_close": "1970-01-01T01:00:00Z", "expected_votes": 40}]}
+    `
+  text = `
+    {"chamber": "it", "seats": 4, "races": [RACES],
+    "parties": [{"name": "Red", "holdovers": 1}, {"name": "Blue"}],
+    "analysts": [{"name": "Ann", "role": "analyst"}, {"name": "Bo", "role": "analyst"},
+                 {"name": "Cy", "role": "analyst"}, {"name": "Ed", "role": "editor"}],
+    "policy": {"lean": {"lead_points": 10, "counted": 50}, "keep": {"lead_over_uncounted": 50},
+               "project": {"lead_votes": 20, "lead_over_uncounted": 100},
+               "sign_offs": {"analyst": 2, "editor": 1}}}
+    `
+  races = ["0", "1", "2"].map(name => race.replace("NAME", name))
+  Desk.new(json.decode_strict<Setup>(text.replace("RACES", races.join(","))))
+}
+
+type ModelRace {
+  votes: List<List<Int>> = [[0, 0], [0, 0]],
+  uncounted: List<Int> = [40, 40],
+  closes: List<Int> = [2, 1],
+  signed: List<(Text, Int)> = [],
+  winner: Int? = none,
+  is_under_review: Bool = false,
+  owed: Int? = none,
+}
+
+fn ModelRace.lead(self, who: Int) -> Int { @votes.sum(count => count[who] - count[1 - who]) }
+fn ModelRace.can_keep(self, who: Int) -> Bool { @lead(who) * 2 > @uncounted.sum() }
+
+fn ModelRace.can_project(self, who: Int) -> Bool {
+  @lead(who) >= 20 and @lead(who) > @uncounted.sum()
+}
+
+fn ModelRace.is_closed(self, now: Int) -> Bool { @closes.all(close => close <= now) }
+fn ModelRace.has_signed(self, name: Str) -> Bool { @signed.any(given => given.0 == name) }
+
+fn ModelRace.is_approved(self, who: Int) -> Bool {
+  @signed.has(("Ed", who)) and @signed.count(given => given.1 == who) >= 3
+}
+
+fn ModelRace.leans_to(self, who: Int, now: Int) -> Bool {
+  counted = @votes.sum(count => count.sum())
+  @is_closed(now) and @lead(who) > 0 and @lead(who) * 10 >= counted and counted >= @uncounted.sum()
+}
+
+fn ModelRace.start_review(edit self) {
+  @owed = @winner.take()
+  @is_under_review = true
+  @signed.clear()
+}
+
+fn ModelRace.settle(edit self, now: Int) {
+  @signed = @signed.filter(given => @can_keep(given.1))
+  if @winner is some(who) {
+    if not (@is_closed(now) and @can_keep(who) and @is_approved(who)) { @start_review() }
+    return
+  }
+
+  for who in 0..2 {
+    if @is_closed(now) and @can_project(who) and @is_approved(who) { @winner = who }
+  }
+}
+
+type Model {
+  races: List<ModelRace> = List.filled(3, ModelRace {}),
+  now: Int = 0,
+  control: Text? = none,
+  control_owed: Text? = none,
+}
+
+fn Model.settle(edit self) {
+  now = @now
+  for edit race in @races { race.settle(now) }
+
+  red = 1 + @races.count(race => race.winner == 0)
+  blue = @races.count(race => race.winner == 1)
+  outcome: Text? = match (red, blue) {
+    (3 | 4, _) => "Red"
+    (_, 3) => "Blue"
+    (2, 2) => "no party"
+    else => none
+  }
+
+  if @control is not none and @control != outcome { @control_owed = @control.take() }
+  if @control_owed is none { @control = outcome }
+}
+
+// Draws an event and applies it to the model. Returns it, and whether it should be accepted.
+fn Model.step(edit self, edit rng: random.Rng) -> (Event, Bool) {
+  number = rng.below(3)
+  place = rng.below(2)
+  race = "{number}"
+  district = "{place}"
+  analyst = staff[rng.below(4)]
+  decision = events.Decision { race, analyst }
+  edit model = @races[number]
+  match rng.below(60) {
+    0 | 1 => {
+      (now, set_back) = (rng.below(8), rng.below(3) == 0)
+      is_accepted = set_back or now >= @now
+      if is_accepted { @now = now }
+      (:clock(events.ClockReading { now: hour(now), set_back }), is_accepted)
+    }
+    2 => {
+      model.closes[place] = 1 + rng.below(4)
+      (:polls_close(events.ClosingTime { race, district, at: hour(model.closes[place]) }), true)
+    }
+    3..=8 => {
+      model.votes[place] = [10 * rng.below(6), 10 * rng.below(6)]
+      uncounted: Votes? = if rng.below(2) == 0 { 0 } else { none }
+      if uncounted is some(left) { model.uncounted[place] = left }
+      var votes = Map<Text, Votes>()
+      for who in reverse 0..2 { votes["{who}"] = model.votes[place][who] }
+      (:count(events.Count { race, district, votes, uncounted }), true)
+    }
+    9 | 10 => {
+      model.uncounted[place] = 10 * rng.below(3)
+      (:estimate(events.Estimate { race, district, uncounted: model.uncounted[place] }), true)
+    }
+    11 => {
+      is_accepted = model.has_signed(analyst)
+      model.signed.retain(given => given.0 != analyst)
+      (:withdraw_sign_off(decision), is_accepted)
+    }
+    12 => {
+      is_accepted = not model.is_under_review
+      if is_accepted { model.start_review() }
+      (:retract(decision), is_accepted)
+    }
+    13..=17 => {
+      is_accepted = model.is_under_review and model.owed is none
+      if is_accepted { model.is_under_review = false }
+      (:end_review(decision), is_accepted)
+    }
+    18..=22 => (:correction_aired(events.Aired { race }), model.owed.take() is not none)
+    23 => (:control_correction_aired, @control_owed.take() is not none)
+    else => {
+      who = rng.below(2)
+      is_accepted =
+        not model.is_under_review and not model.has_signed(analyst) and model.can_project(who)
+      if is_accepted { model.signed.push((analyst, who)) }
+      (:sign_off(events.SignOff { race, analyst, candidate: "{who}" }), is_accepted)
+    }
+  }
+}
+
+// How each subject's wording has to begin, and what its correction has to say was projected.
+fn Model.script(self) -> List<(Text, Text?)> {
+  var script = List<(Text, Text?)>(), held = [1, 0]
+  for number, race in @races {
+    var opening = "{number} is too early"
+    for who, party in parties {
+      if race.leans_to(who, @now) { opening = "{number} is leaning to {who} ({party})" }
+    }
+
+    if race.is_under_review { opening = "{number} is under review" }
+    if race.winner is some(who) {
+      opening = "We project that {who} ({parties[who]}) will win {number}."
+      held[who] += 1
+    }
+
+    script.push((opening, race.owed.map(who => "that {who} ({parties[who]}) would win {number}.")))
+  }
+
+  script.push(("Seats in it, held over or projected: Red {held[0]}, Blue {held[1]}.", none))
+  var control = @control.map(who => "We project that {who} will control") else "It is too early"
+  if @control_owed is not none { control = "Control of it is under review" }
+  script.push((control, @control_owed.map(who => "that {who} would control")))
+  script
+}
+
+// Returns all the wording that the night produced.
+fn run_night(seed: u64, steps: Int) -> Set<Text> {
+  var desk = new_desk(), model = Model {}, rng = random.new(seed), said = Set<Text>()
+  for _ in 0..steps {
+    (event, should_be_accepted) = model.step(edit rng)
+    model.settle()
+
+    before = desk.subjects().map(subject => wording.about(desk, subject))
+    var is_accepted = true
+    changed = desk.apply(event) catch _ {
+      is_accepted = false
+      List<Subject>()
+    }
+
+    expect is_accepted == should_be_accepted
+
+    expected = model.script()
+    for at, subject in desk.subjects() {
+      words = wording.about(desk, subject)
+      (opening, withdrawn) = expected[at]
+      expect words.permitted.starts_with(opening)
+      expect (words.correction is none) == (withdrawn is none)
+      expect (words.correction else "").contains(withdrawn else "")
+      expect changed.has(subject) == (words != before[at])
+      said.add(words.correction else words.permitted)
+    }
+  }
+
+  said
+}
+
+test "a desk says what the model does" (seed: u64) { _ = run_night(seed, 300) }
+
+test "a long night reaches every outcome, and every cause of a correction" {
+  said = run_night(1, 30_000)
+  for phrase in [
+    "Red will control",
+    "Blue will control",
+    "no party will control",
+    "Red would control",
+    "Blue would control",
+    "no party would control",
+    "figures changed",
+    "had not ended",
+    "lost the approval",
+    "called for a review",
+  ] {
+    expect said.any(line => line.contains(phrase))
+  }
+}
