@@ -1,0 +1,45 @@
+#!/bin/sh
+# Runs a national night through the built program: 650 races of 300 districts, each of which reports
+# five times, which makes nearly a million counts. Every race is projected, and then ten are retracted.
+set -eu
+
+awk 'BEGIN {
+  margin = "{\"lead_over_uncounted\": 100}"
+  print "{\"chamber\": \"the House\", \"seats\": 650,"
+  print "\"parties\": [{\"name\": \"Red\"}, {\"name\": \"Blue\"}],"
+  print "\"analysts\": [{\"name\": \"Ed\", \"role\": \"editor\"}],"
+  print "\"policy\": {\"lean\": {}, \"project\": " margin ", \"keep\": " margin ","
+  print "\"sign_offs\": {\"editor\": 1}}, \"races\": ["
+  for (race = 0; race < 650; race++) {
+    printf "%s{\"name\": \"R%d\", \"candidates\": [", race ? "," : "", race
+    print "{\"name\": \"A\", \"party\": \"Red\"}, {\"name\": \"B\", \"party\": \"Blue\"}], \"districts\": ["
+    for (district = 0; district < 300; district++) {
+      printf "%s{\"name\": \"D%d\", ", district ? "," : "", district
+      print "\"polls_close\": \"2026-11-03T20:00:00Z\", \"expected_votes\": 500}"
+    }
+    print "]}"
+  }
+  print "]}"
+}' > setup.json
+
+awk 'BEGIN {
+  for (round = 1; round <= 5; round++) for (district = 0; district < 300; district++) {
+    printf "{\"type\":\"clock\",\"now\":\"2026-11-04T%02d:%02d:%02dZ\"}\n", round, district / 60, district % 60
+    for (race = 0; race < 650; race++) {
+      a = round * (race < 330 ? 60 : 40)
+      printf "{\"type\":\"count\",\"race\":\"R%d\",\"district\":\"D%d\",", race, district
+      printf "\"votes\":{\"A\":%d,\"B\":%d},\"uncounted\":%d}\n", a, round * 100 - a, 500 - round * 100
+    }
+  }
+  for (race = 0; race < 650; race++) {
+    printf "{\"type\":\"sign_off\",\"race\":\"R%d\",\"analyst\":\"Ed\",", race
+    printf "\"candidate\":\"%s\"}\n", race < 330 ? "A" : "B"
+  }
+  for (race = 0; race < 10; race++) printf "{\"type\":\"retract\",\"race\":\"R%d\",\"analyst\":\"Ed\"}\n", race
+}' > feed.jsonl
+
+"$PROGRAM" setup.json feed.jsonl > out
+sed -n '/^== At the end/,$p' out > ending
+grep -qxF 'Seats in the House, held over or projected: Red 320, Blue 320. Under review: 10. Total: 650.' ending
+grep -qF 'Earlier we projected that Red would control the House.' ending
+test "$(grep -c '^CORRECTION OWED' ending)" = 11
