@@ -116,6 +116,24 @@ pub fn Race.apply(edit self, update: Update) fails Refusal {
     @polls.now == old @polls.now
   }
 
+  // No other update touches a district's count or its closing time.
+  claim every district, count in @figures.counts {
+    count == (old @figures.counts)[district]
+      or (update is :count(named, _, _) and named == district)
+  }
+
+  claim every district, close in @polls.closes {
+    close
+      == if update is :polls_close(named, moved) and named == district {
+        moved
+      } else {
+        (old @polls.closes)[district]
+      }
+  }
+
+  claim @figures.counts.size == (old @figures.counts).size
+    and @polls.closes.size == (old @polls.closes).size
+
   if @refusal(update) is some(reason) { fail reason }
   match update {
     :clock(now) => @polls.set_clock(now)
