@@ -20,7 +20,7 @@ With no feed file it follows standard input, and answers each line as it arrives
 
 ## The setup
 
-[demo/setup.json](demo/setup.json) is a complete one. Each race fills one seat, and the races and the parties' `holdovers` have to add up to `seats`. A party may have `"breaks_ties": true`, or `"can_control": false` for a label such as Independent. A district's `expected_votes` is its first estimate of uncounted votes.
+[demo/setup.json](demo/setup.json) is a complete one. Each race fills one seat, and the races and the parties' `holdovers` have to add up to `seats`. A party may have `"breaks_ties": true` if exactly half the seats gives it control, or `"can_control": false` for a label such as Independent. A district's `expected_votes` is its first estimate of uncounted votes.
 
 The `policy`, which a race can replace with its own, gives the `sign_offs` that are needed from each role, and three margins: `lean`, `project` and `keep`. `keep` can't ask for more than `project`. A margin has any of these conditions:
 
