@@ -10,10 +10,30 @@ pub data Nominee { name: Text, party: PartyNumber }
 pub type Ballot {
   pub readonly name: Text,
   pub readonly nominees: List<Nominee>,  // for each candidate
-  districts: Map<Text, District>,
+  pub readonly districts: Map<Text, District>,
+}
+
+// Whether the ballot has just this race's names, numbered as the setup lists them, and gives each
+// candidate their own party.
+pub spec fn Ballot.is_for(self, race: RaceSetup, parties: [Party]) -> Bool {
+  @name == race.name
+    and @nominees.size == race.candidates.size
+    and @districts.size == race.districts.size
+    and every number, candidate in race.candidates {
+      nominee = @nominees[number]
+      nominee.name == candidate.name
+        and nominee.party < parties.size
+        and parties[nominee.party].name == candidate.party
+    }
+    and every number, district in race.districts { @districts.get(district.name) == number }
+    and every name, number in @districts {
+      number < race.districts.size and race.districts[number].name == name
+    }
 }
 
 pub fn Ballot.new(race: RaceSetup, parties: [Party]) -> Ballot fails Problem {
+  proved require setup.are_distinct(race.districts.map(district => district.name))
+  claim if succeeds { result.is_for(race, parties) }
   claim if succeeds {
     every nominee in result.nominees { nominee.party < parties.size }
   }
@@ -25,7 +45,14 @@ pub fn Ballot.new(race: RaceSetup, parties: [Party]) -> Ballot fails Problem {
     nominees.push(Nominee { name: candidate.name, party })
   }
 
-  for number, district in race.districts { districts[district.name] = number }
+  for number, district in race.districts {
+    invariant districts.size == number
+    invariant every at in 0..number { districts.get(race.districts[at].name) == at }
+    invariant every name, at in districts { at < number and race.districts[at].name == name }
+
+    districts[district.name] = number
+  }
+
   Ballot { name: race.name, nominees, districts }
 }
 

@@ -3,9 +3,9 @@ import ./ballot { Ballot }
 import ./chamber { Chamber, Seat }
 import ./events { Decision, Event, Refusal }
 import ./figures { Figures }
-import ./policy { SignOff }
+import ./policy { Policy, SignOff }
 import ./race { Race, Status, Update }
-import ./setup { Problem, Setup }
+import ./setup { Problem, RaceSetup, Setup }
 
 // Races are numbered from 0, in the order that the setup lists them.
 pub type RaceNumber = Size
@@ -47,13 +47,47 @@ spec fn counts_as(ballot: Ballot, status: Status, seat: Seat) -> Bool {
   }
 }
 
+// Whether the race is as the setup describes it, with nothing counted or decided yet.
+spec fn starts_as(race: Race, given: RaceSetup, team_policy: Policy) -> Bool {
+  identical(race.policy, given.policy else team_policy)
+    and race.figures.estimates == given.districts.map(district => district.expected_votes)
+    and race.polls.closes == given.districts.map(district => district.polls_close)
+    and race.figures.totals.size == given.candidates.size
+    and every total in race.figures.totals { total == 0 }
+    and race.sign_offs.is_empty()
+    and race.status is :too_early
+}
+
 pub fn Desk.new(setup: Setup) -> Desk fails Problem {
+  // The desk starts with the setup's chamber, races and roster, and nothing else.
+  claim if succeeds {
+    result.chamber_name == setup.chamber
+      and result.chamber.size == setup.seats
+      and result.chamber.parties == setup.parties
+      and result.chamber.control is not :correction_owed(_)
+      and result.now is none
+  }
+
+  claim if succeeds {
+    result.races.size == setup.races.size and every number, given in setup.races {
+      result.ballots[number].is_for(given, setup.parties)
+        and starts_as(result.races[number], given, setup.policy)
+    }
+  }
+
+  claim if succeeds {
+    every analyst in setup.analysts { result.roles.get(analyst.name) == analyst.role }
+      and every name, _ in result.roles { setup.analysts.any(analyst => analyst.name == name) }
+  }
+
   setup.check()
   chamber = Chamber.of(setup.seats, setup.parties, setup.races.size) else fail :seats_do_not_add_up
 
   var ballots = List<Ballot>(), races = List<Race>(), race_numbers = Map<Text, RaceNumber>()
   for number, race in setup.races {
     invariant every made in races { made.sign_offs.is_empty() }
+    invariant every at, made in ballots { made.is_for(setup.races[at], setup.parties) }
+    invariant every at, made in races { starts_as(made, setup.races[at], setup.policy) }
 
     figures =
       Figures.new(race.candidates.size, race.districts.map(district => district.expected_votes))

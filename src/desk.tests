@@ -1,3 +1,4 @@
+import ./figures { Votes }
 import ./samples { demo_setup, desk_before_close, feed, last_close }
 
 test "the seats have to add up" {
@@ -45,4 +46,42 @@ test "a race can have a policy of its own" {
   own = policy.Policy { ..demo.policy, sign_offs: Map.of_pairs([("analyst", 2)]) }
   demo.races[1].policy = own
   expect Desk.new(demo).races.map(race => race.policy) == [demo.policy, own]
+}
+
+test "an even split goes to the party that the setup says breaks ties" {
+  var demo = Setup { ..demo_setup(), seats: 6 }
+  demo.parties[1].holdovers = 2
+  tie_breaker = each(0, 1)
+  demo.parties[tie_breaker].breaks_ties = true
+
+  var desk = Desk.new(demo)
+  for line in [
+    `{"type":"count","race":"North","district":"Port","votes":{"Ames":8000,"Boyd":0},"uncounted":0}`,
+    `{"type":"sign_off","race":"North","analyst":"Ann","candidate":"Ames"}`,
+    `{"type":"sign_off","race":"North","analyst":"Ed","candidate":"Ames"}`,
+    `{"type":"count","race":"South","district":"Valley","votes":{"Cruz":0,"Diaz":9,"Eng":0},"uncounted":0}`,
+    `{"type":"sign_off","race":"South","analyst":"Ann","candidate":"Diaz"}`,
+    `{"type":"sign_off","race":"South","analyst":"Ed","candidate":"Diaz"}`,
+    last_close,
+  ] {
+    _ = feed(edit desk, line)
+  }
+
+  expect desk.chamber.seats == [:projected(0), :projected(1)]
+  expect desk.chamber.control == :projected(:controlled_by(tie_breaker))
+}
+
+test "a lead has to cover the votes that the setup expects of a district that hasn't reported" {
+  (district, expected_elsewhere) = each(("Hills", 10_000), ("Port", 4000))
+  lead: Votes = expected_elsewhere + each(0, 1)
+  votes = Map<Text, Votes>.of_pairs([("Ames", lead), ("Boyd", 0)])
+  var desk = Desk.new(demo_setup())
+  _ = desk.apply(:count(events.Count { race: "North", district, votes, uncounted: 0 }))
+
+  sign_off = `{"type":"sign_off","race":"North","analyst":"Ann","candidate":"Ames"}`
+  if lead > expected_elsewhere {
+    expect feed(edit desk, sign_off) == []
+  } else {
+    expect feed(edit desk, sign_off) fails Refusal.not_allowed(:margin_not_met)
+  }
 }

@@ -51,7 +51,29 @@ pub Problem is Shown {
   }
 }
 
+pub spec fn are_distinct(names: [Text]) -> Bool {
+  every at, name in names {
+    every earlier in 0..at { names[earlier] != name }
+  }
+}
+
 pub fn Setup.check(self) fails Problem {
+  claim if succeeds {
+    are_distinct(@parties.map(party => party.name))
+      and are_distinct(@analysts.map(analyst => analyst.name))
+      and are_distinct(@races.map(race => race.name))
+      and @parties.count(party => party.breaks_ties) <= 1
+  }
+
+  claim if succeeds {
+    every race in @races {
+      race.candidates.size > 0
+        and race.districts.size > 0
+        and are_distinct(race.candidates.map(candidate => candidate.name))
+        and are_distinct(race.districts.map(district => district.name))
+    }
+  }
+
   check_names([@chamber])
   check_names(@parties.map(party => party.name))
   check_names(@analysts.map(analyst => analyst.name))
@@ -70,8 +92,13 @@ pub fn Setup.check(self) fails Problem {
 // A line break in a name could forge a line of the script. Names are compared as people read them,
 // so that one person can't be on the roster as both "Ann" and "ann", and sign off twice.
 fn check_names(names: [Text]) fails Problem {
+  claim if succeeds { are_distinct(names) }
+
   var seen = Set<Text>()
-  for name in names {
+  for at, name in names {
+    invariant are_distinct(names[..at])
+    invariant every earlier in 0..at { seen.has(reading_key(names[earlier])) }
+
     key = reading_key(name)
     if key.is_blank() or name.chars.any(c => c.is_unsafe_to_print() or c is '\n' | '\t') {
       fail :unreadable_name(name)
