@@ -62,3 +62,14 @@ pub fn Margin.asks_no_more_than(self, other: Margin) -> Bool {
     and @lead_over_uncounted <= other.lead_over_uncounted
     and @counted <= other.counted
 }
+
+// This is why a race can't lose `keep` in the moment that it meets `project`.
+pub proof fn easier_margin_is_met(
+  easier: Margin,
+  harder: Margin,
+  figures: Figures,
+  candidate: Int,
+) {
+  require easier.asks_no_more_than(harder)
+  claim if meets(figures, harder, candidate) { meets(figures, easier, candidate) }
+}

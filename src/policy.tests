@@ -30,6 +30,9 @@ test "a policy needs a sign-off, and can't drop a projection as soon as it's mad
   expect problem_with(`{"lead_points": 2.5}`, `{"editor": 1}`) == "none"
   expect problem_with(`{"lead_points": 2.51}`, `{"editor": 1}`).contains("keep can't ask for more")
   expect problem_with(`{"lead_votes": 1}`, `{"editor": 1}`).contains("keep can't ask for more")
+  expect problem_with(`{"counted": 0.01}`, `{"editor": 1}`).contains("keep can't ask for more")
+  expect problem_with(`{"lead_over_uncounted": 1}`, `{"editor": 1}`)
+    .contains("keep can't ask for more")
   expect problem_with(`{}`, `{}`).contains("at least one sign-off")
   expect problem_with(`{}`, `{"editor": 0}`).contains("must be at least 1")
 }

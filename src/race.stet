@@ -52,8 +52,14 @@ pub type Race {
       and margins.meets(@figures, @policy.keep, winner)
   }
 
-  // No sign-off outlasts a review.
+  // No sign-off outlasts a review, or its candidate's lead.
   claim if @status is :under_review(_) { @sign_offs.is_empty() }
+  claim every _, given in @sign_offs { margins.meets(@figures, @policy.keep, given.candidate) }
+
+// A sign-off lapses in a review, or when its candidate falls below `keep`.
+pub spec fn Race.upholds(self, given: SignOff) -> Bool {
+  @status is not :under_review(_) and margins.meets(@figures, @policy.keep, given.candidate)
+}
 
 pub fn Race.new(
   take policy: Policy,
@@ -104,6 +110,14 @@ pub fn Race.apply(edit self, update: Update) fails Refusal {
     (old @sign_offs).get(analyst) == given or update == :sign_off(analyst, given)
   }
 
+  // A sign-off that's withdrawn is gone, and any other stands for just as long as it's upheld.
+  claim if update is :withdraw_sign_off(analyst) { not @sign_offs.has(analyst) }
+  claim if succeeds and update is :sign_off(analyst, given) { @sign_offs.get(analyst) == given }
+  claim every analyst, given in old @sign_offs {
+    (@sign_offs.get(analyst) == given)
+      == (update != :withdraw_sign_off(analyst) and @upholds(given))
+  }
+
   // Counts and estimates are never refused, and go to the district that they name.
   claim if update is :count(district, count, _) { succeeds and @figures.counts[district] == count }
   claim if update is :estimate(district, left) | :count(district, _, some(left)) {
@@ -116,10 +130,15 @@ pub fn Race.apply(edit self, update: Update) fails Refusal {
     @polls.now == old @polls.now
   }
 
-  // No other update touches a district's count or its closing time.
+  // No other update touches a district's count, its estimate or its closing time.
   claim every district, count in @figures.counts {
     count == (old @figures.counts)[district]
       or (update is :count(named, _, _) and named == district)
+  }
+
+  claim every district, left in @figures.estimates {
+    left == (old @figures.estimates)[district]
+      or (update is :estimate(named, _) | :count(named, _, some(_)) and named == district)
   }
 
   claim every district, close in @polls.closes {
@@ -143,7 +162,10 @@ pub fn Race.apply(edit self, update: Update) fails Refusal {
       if uncounted is some(left) { @figures.replace_estimate(district, left) }
     }
     :estimate(district, uncounted) => @figures.replace_estimate(district, uncounted)
-    :sign_off(analyst, given) => @sign_offs[analyst] = given
+    :sign_off(analyst, given) => {
+      proof margins.easier_margin_is_met(@policy.keep, @policy.project, @figures, given.candidate)
+      @sign_offs[analyst] = given
+    }
     :withdraw_sign_off(analyst) => _ = @sign_offs.swap_remove(analyst)
     :retract => @status = :under_review(correction_for(@status, :retracted))
     :correction_aired => @status = :under_review(none)

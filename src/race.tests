@@ -79,6 +79,25 @@ test "a sign-off lapses with the lead, and doesn't come back with it" {
   expect race.apply(:withdraw_sign_off("Ann")) fails :not_signed
 }
 
+test "a withdrawn sign-off no longer counts, and can be given again" {
+  var race = new_race()
+  race.apply(:clock(hour(21)))
+  race.count(200, 100)
+  race.sign("Ann")
+  race.apply(:withdraw_sign_off("Ann"))
+  race.sign("Bo")
+  expect race.sign_offs.keys() == ["Bo"] and race.status == :leaning(0)
+  race.sign("Ann")
+  expect race.status == :projected(0)
+}
+
+test "a district's estimate leaves the other's alone" {
+  var race = new_race()
+  race.apply(each(Update.estimate(1, 7), Update.count(1, [3, 2], 7)))
+  race.count(200, 100)
+  expect race.figures.estimates == [500, 7]
+}
+
 test "a projection stands down to the keep margin" {
   var race = projected_race()
   race.count(200, 150)
