@@ -1,6 +1,6 @@
 // One race, and how it moves among too early, leaning, projected and under review.
 import ./figures { Candidate, District, Figures, Votes }
-import ./margins
+import ./margins { Margin }
 import ./policy { Policy, SignOff, SignOffs }
 import ./polls { Polls }
 
@@ -52,9 +52,71 @@ pub type Race {
       and margins.meets(@figures, @policy.keep, winner)
   }
 
+  // A race is never held back once it has what a lean or a projection needs.
+  claim if @status is :too_early and @polls.are_closed() {
+    every candidate: Candidate { not margins.meets(@figures, @policy.lean, candidate) }
+  }
+  claim if @status is :too_early | :leaning(_) {
+    every candidate: Candidate {
+      not (@polls.are_closed()
+        and @policy.is_signed_off(@sign_offs, candidate)
+        and margins.meets(@figures, @policy.project, candidate))
+    }
+  }
+
   // No sign-off outlasts a review, or its candidate's lead.
   claim if @status is :under_review(_) { @sign_offs.is_empty() }
   claim every _, given in @sign_offs { margins.meets(@figures, @policy.keep, given.candidate) }
+
+// Whether the polls have closed, and the candidate has both the sign-offs and this margin.
+pub spec fn Race.supports(self, candidate: Candidate, margin: Margin) -> Bool {
+  @polls.are_closed()
+    and @policy.is_signed_off(@sign_offs, candidate)
+    and margins.meets(@figures, margin, candidate)
+}
+
+// Whether the race's status is the one that has to come after `before`, given how the rest of the
+// race stands now. Whether it's then too early or leaning is settled by the claims on Race.
+pub spec fn Race.follows(self, before: Status, ruling: Ruling?) -> Bool {
+  match (before, ruling) {
+    (:too_early | :leaning(_), some(:retract)) => @status is :under_review(none)
+    (:too_early | :leaning(_), _) => @status is not :under_review(_)
+      and every candidate: Candidate {
+        (@status == :projected(candidate)) == @supports(candidate, @policy.project)
+      }
+    (:projected(winner), some(:retract)) => @owes(winner, :retracted)
+    (:projected(winner), _) if @supports(winner, @policy.keep) => @status == before
+    (:projected(winner), _) if not @polls.are_closed() => @owes(winner, :polls_open)
+    (:projected(winner), _) if not margins.meets(@figures, @policy.keep, winner) =>
+      @owes(winner, :votes_changed)
+    (:projected(winner), _) => @owes(winner, :sign_off_withdrawn)
+    (:under_review(some(_)), some(:correction_aired)) => @status is :under_review(none)
+    (:under_review(none), some(:end_review)) => @status is :too_early | :leaning(_)
+    (:under_review(_), _) => @status == before
+  }
+}
+
+// The updates that move a race by themselves, whatever its votes and sign-offs are.
+pub spec type Ruling = retract | correction_aired | end_review
+
+spec fn ruling_in(update: Update) -> Ruling? {
+  match update {
+    :retract => :retract
+    :correction_aired => :correction_aired
+    :end_review => :end_review
+    else => none
+  }
+}
+
+spec fn Race.owes(self, candidate: Candidate, cause: Cause) -> Bool {
+  @status is :under_review(some(owed)) and owed.candidate == candidate and owed.cause == cause
+}
+
+pub spec fn Race.takes_sign_off(self, analyst: Str, candidate: Int) -> Bool {
+  @status is not :under_review(_)
+    and not @sign_offs.has(analyst)
+    and margins.meets(@figures, @policy.project, candidate)
+}
 
 // A sign-off lapses in a review, or when its candidate falls below `keep`.
 pub spec fn Race.upholds(self, given: SignOff) -> Bool {
@@ -73,6 +135,15 @@ pub fn Race.new(
 pub fn Race.apply(edit self, update: Update) fails Refusal {
   claim if fails { identical(self, old self) }
   claim identical(@policy, old @policy)
+  claim if succeeds { @follows(old @status, ruling_in(update)) }
+  claim succeeds == match update {
+    :clock(_) | :polls_close(_, _) | :count(_, _, _) | :estimate(_, _) => true
+    :sign_off(analyst, given) => (old self).takes_sign_off(analyst, given.candidate)
+    :withdraw_sign_off(analyst) => (old @sign_offs).has(analyst)
+    :retract => old @status is not :under_review(_)
+    :correction_aired => old @status is :under_review(some(_))
+    :end_review => old @status is :under_review(none)
+  }
 
   // A projection stands or becomes a correction, which stays owed until it's aired.
   claim if old @status is :projected(winner) {

@@ -1,5 +1,3 @@
-import ./margins { Margin }
-
 fn hour(n: Int) -> Moment { Moment.epoch() + 1h * n }
 
 // Its two districts close at 20 and 21. It leans at a lead of 10, is projected at 100 with two
