@@ -27,6 +27,12 @@ pub type Desk {
     every nominee in ballot.nominees { nominee.party < @chamber.parties.size }
   }
 
+  // Each race is found by its own name, and by no other.
+  claim every number, ballot in @ballots { @race_numbers.get(ballot.name) == number }
+  claim every name, number in @race_numbers {
+    number < @ballots.size and @ballots[number].name == name
+  }
+
   // The chamber counts every race as it stands now, and one that's under review for no party.
   claim every number, race in @races {
     counts_as(@ballots[number], race.status, @chamber.seats[number])
@@ -88,6 +94,8 @@ pub fn Desk.new(setup: Setup) -> Desk fails Problem {
     invariant every made in races { made.sign_offs.is_empty() }
     invariant every at, made in ballots { made.is_for(setup.races[at], setup.parties) }
     invariant every at, made in races { starts_as(made, setup.races[at], setup.policy) }
+    invariant every at, made in ballots { race_numbers.get(made.name) == at }
+    invariant every name, at in race_numbers { at < ballots.size and ballots[at].name == name }
 
     figures =
       Figures.new(race.candidates.size, race.districts.map(district => district.expected_votes))
@@ -111,13 +119,26 @@ pub fn Desk.apply(edit self, event: Event) -> List<Subject> fails Refusal {
   claim if fails { identical(self, old self) }
   claim @races.size == (old @races).size
 
+  // No event changes the team's names or rules.
+  claim identical(@ballots, old @ballots) and identical(@roles, old @roles)
+  claim @chamber_name == old @chamber_name
+    and @chamber.parties == old @chamber.parties
+    and @chamber.size == old @chamber.size
+  claim every number, was in old @races { identical(@races[number].policy, was.policy) }
+
+  // Only the clock reaches a race without naming it.
+  claim every number, was in old @races {
+    identical(@races[number], was) or event is :clock(_) or event.is_about(@ballots[number].name)
+  }
+
   // No projection is dropped without a correction, and no correction without being aired.
   claim every number, was in old @races {
     status = @races[number].status
     match was.status {
       :projected(winner) =>
         status == was.status or (status is :under_review(some(owed)) and owed.candidate == winner)
-      :under_review(some(_)) => status == was.status or event is :correction_aired(_)
+      :under_review(some(_)) => status == was.status
+        or (event is :correction_aired(aired) and aired.race == @ballots[number].name)
       else => true
     }
   }

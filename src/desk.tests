@@ -48,13 +48,7 @@ test "a race can have a policy of its own" {
   expect Desk.new(demo).races.map(race => race.policy) == [demo.policy, own]
 }
 
-test "an even split goes to the party that the setup says breaks ties" {
-  var demo = Setup { ..demo_setup(), seats: 6 }
-  demo.parties[1].holdovers = 2
-  tie_breaker = each(0, 1)
-  demo.parties[tie_breaker].breaks_ties = true
-
-  var desk = Desk.new(demo)
+fn project_ames_and_diaz(edit desk: Desk) {
   for line in [
     `{"type":"count","race":"North","district":"Port","votes":{"Ames":8000,"Boyd":0},"uncounted":0}`,
     `{"type":"sign_off","race":"North","analyst":"Ann","candidate":"Ames"}`,
@@ -66,7 +60,16 @@ test "an even split goes to the party that the setup says breaks ties" {
   ] {
     _ = feed(edit desk, line)
   }
+}
 
+test "an even split goes to the party that the setup says breaks ties" {
+  var demo = Setup { ..demo_setup(), seats: 6 }
+  demo.parties[1].holdovers = 2
+  tie_breaker = each(0, 1)
+  demo.parties[tie_breaker].breaks_ties = true
+
+  var desk = Desk.new(demo)
+  project_ames_and_diaz(edit desk)
   expect desk.chamber.seats == [:projected(0), :projected(1)]
   expect desk.chamber.control == :projected(:controlled_by(tie_breaker))
 }
@@ -84,4 +87,17 @@ test "a lead has to cover the votes that the setup expects of a district that ha
   } else {
     expect feed(edit desk, sign_off) fails Refusal.not_allowed(:margin_not_met)
   }
+}
+
+test "airing one race's correction leaves the other's owed" {
+  var desk = Desk.new(demo_setup())
+  project_ames_and_diaz(edit desk)
+  for race in ["North", "South"] { _ = desk.apply(:retract(Decision { race, analyst: "Ed" })) }
+
+  aired = each(0, 1)
+  expect desk.apply(:correction_aired(events.Aired { race: desk.ballots[aired].name }))
+    == [:race(aired)]
+  expect desk.races[aired].status is :under_review(none)
+  expect desk.races[1 - aired].status is :under_review(some(_))
+  expect desk.chamber.control is :correction_owed(_)
 }

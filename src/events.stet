@@ -18,6 +18,19 @@ pub type Event =
 
 pub Event is Json { tag = :member("type") }
 
+pub spec fn Event.is_about(self, race_name: Str) -> Bool {
+  match self {
+    :clock(_) | :control_correction_aired => false
+    :polls_close(closing) => closing.race == race_name
+    :count(count) => count.race == race_name
+    :estimate(estimate) => estimate.race == race_name
+    :sign_off(signed) => signed.race == race_name
+    :withdraw_sign_off(decision) | :retract(decision) | :end_review(decision) =>
+      decision.race == race_name
+    :correction_aired(aired) => aired.race == race_name
+  }
+}
+
 // Setting the clock back can withdraw projections, so it has to be asked for.
 pub data ClockReading { now: Moment, set_back: Bool = false }
 
