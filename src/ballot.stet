@@ -67,6 +67,11 @@ pub fn Ballot.candidate(self, name: Str) -> Candidate fails Refusal {
 // Puts a count in the candidates' order. It has to list them all, since taking a missing one as 0
 // would hand their rival a lead.
 pub fn Ballot.count(self, votes: Map<Text, Votes>) -> List<Votes> fails Refusal {
+  claim if succeeds {
+    result.size == @nominees.size
+      and every candidate, nominee in @nominees { votes.get(nominee.name) == result[candidate] }
+  }
+
   for name, _ in votes { _ = @candidate(name) }
   @nominees.map(
     nominee => votes.get(nominee.name) else fail Refusal.missing_candidate(nominee.name)

@@ -1,6 +1,7 @@
 // The library's entry point. A Desk folds events into the state of every race and of the chamber.
 import ./ballot { Ballot }
 import ./chamber { Chamber, Seat }
+import ./effects
 import ./events { Decision, Event, Refusal }
 import ./figures { Figures }
 import ./policy { Policy, SignOff }
@@ -130,6 +131,28 @@ pub fn Desk.apply(edit self, event: Event) -> List<Subject> fails Refusal {
   claim every number, was in old @races {
     identical(@races[number], was) or event is :clock(_) or event.is_about(@ballots[number].name)
   }
+
+  // A count, an estimate or a closing time replaces its own district's, and leaves the others
+  // alone.
+  claim if succeeds {
+    every number, was in old @races {
+      effects.counts_follow(event, @ballots[number], was, @races[number])
+    }
+  }
+
+  claim if succeeds {
+    every number, was in old @races {
+      effects.estimates_follow(event, @ballots[number], was, @races[number])
+    }
+  }
+
+  claim if succeeds {
+    every number, was in old @races {
+      effects.closes_follow(event, @ballots[number], was, @races[number])
+    }
+  }
+
+  claim if succeeds and event is :clock(reading) { @now == reading.now } else { @now == old @now }
 
   // No projection is dropped without a correction, and no correction without being aired.
   claim every number, was in old @races {

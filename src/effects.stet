@@ -1,0 +1,49 @@
+// What an accepted event does to one race, for the claims on Desk.apply. `was` is the race before
+// the event, and `race` is the same race after it. These go by the names that the event uses, and
+// share no code with the desk's lookups, so that a slip in those can't agree with itself.
+import ./ballot { Ballot }
+import ./events { Event }
+import ./race { Race }
+
+pub spec fn counts_follow(event: Event, ballot: Ballot, was: Race, race: Race) -> Bool {
+  race.figures.counts.size == was.figures.counts.size
+    and every district, count in race.figures.counts {
+      if event is :count(sent) and is_named(ballot, district, sent.race, sent.district) {
+        count.size == ballot.nominees.size and every candidate, nominee in ballot.nominees {
+          sent.votes.get(nominee.name) == count[candidate]
+        }
+      } else {
+        count == was.figures.counts[district]
+      }
+    }
+}
+
+pub spec fn estimates_follow(event: Event, ballot: Ballot, was: Race, race: Race) -> Bool {
+  race.figures.estimates.size == was.figures.estimates.size
+    and every district, left in race.figures.estimates {
+      previous = was.figures.estimates[district]
+      left == match event {
+        :estimate(sent) if is_named(ballot, district, sent.race, sent.district) => sent.uncounted
+        :count(sent) if is_named(ballot, district, sent.race, sent.district) =>
+          sent.uncounted else previous
+        else => previous
+      }
+    }
+}
+
+pub spec fn closes_follow(event: Event, ballot: Ballot, was: Race, race: Race) -> Bool {
+  race.polls.closes.size == was.polls.closes.size and every district, close in race.polls.closes {
+    if event is :polls_close(sent) and is_named(ballot, district, sent.race, sent.district) {
+      close == sent.at
+    } else {
+      close == was.polls.closes[district]
+    }
+  }
+}
+
+// Whether an event's names for a race and a district mean this district of this ballot.
+spec fn is_named(ballot: Ballot, district: Int, race_name: Str, district_name: Str) -> Bool {
+  ballot.name == race_name
+    and ballot.districts.get(district_name) is some(number)
+    and number == district
+}
