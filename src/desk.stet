@@ -154,6 +154,34 @@ pub fn Desk.apply(edit self, event: Event) -> List<Subject> fails Refusal {
 
   claim if succeeds and event is :clock(reading) { @now == reading.now } else { @now == old @now }
 
+  // Only an analyst's own events give or withdraw their sign-off.
+  claim if succeeds {
+    every number, was in old @races {
+      effects.sign_offs_are_genuine(event, @ballots[number], was, @races[number])
+    }
+  }
+
+  claim if succeeds {
+    every number, was in old @races {
+      effects.signers_follow(event, @ballots[number], was, @races[number])
+    }
+  }
+
+  // Every race moves to the status that the event leaves it in, and to no other.
+  claim if succeeds {
+    every number, was in old @races {
+      effects.status_follows(event, @ballots[number], was, @races[number])
+    }
+  }
+
+  // A new projection meets `project`, and never comes straight out of a review.
+  claim every number, race in @races {
+    before = (old @races)[number].status
+    if race.status is :projected(winner) and race.status != before {
+      before is :too_early | :leaning(_) and race.supports(winner, race.policy.project)
+    }
+  }
+
   // No projection is dropped without a correction, and no correction without being aired.
   claim every number, was in old @races {
     status = @races[number].status

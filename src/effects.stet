@@ -3,7 +3,7 @@
 // share no code with the desk's lookups, so that a slip in those can't agree with itself.
 import ./ballot { Ballot }
 import ./events { Event }
-import ./race { Race }
+import ./race { Race, Ruling }
 
 pub spec fn counts_follow(event: Event, ballot: Ballot, was: Race, race: Race) -> Bool {
   race.figures.counts.size == was.figures.counts.size
@@ -39,6 +39,40 @@ pub spec fn closes_follow(event: Event, ballot: Ballot, was: Race, race: Race) -
       close == was.polls.closes[district]
     }
   }
+}
+
+// A new sign-off only comes from its own analyst's event, for this race and that candidate.
+pub spec fn sign_offs_are_genuine(event: Event, ballot: Ballot, was: Race, race: Race) -> Bool {
+  every analyst, given in race.sign_offs {
+    if event is :sign_off(sent) and sent.race == ballot.name and sent.analyst == analyst {
+      given.candidate < ballot.nominees.size
+        and ballot.nominees[given.candidate].name == sent.candidate
+    } else {
+      was.sign_offs.get(analyst) == given
+    }
+  }
+}
+
+// A sign-off is recorded, and stands until its analyst withdraws it or it lapses.
+pub spec fn signers_follow(event: Event, ballot: Ballot, was: Race, race: Race) -> Bool {
+  every analyst: Text {
+    race.sign_offs.has(analyst) == match event {
+      :sign_off(sent) if sent.race == ballot.name and sent.analyst == analyst => true
+      :withdraw_sign_off(sent) if sent.race == ballot.name and sent.analyst == analyst => false
+      else => was.sign_offs.get(analyst) is some(given) and race.upholds(given)
+    }
+  }
+}
+
+pub spec fn status_follows(event: Event, ballot: Ballot, was: Race, race: Race) -> Bool {
+  ruling: Ruling? = match event {
+    :retract(sent) if sent.race == ballot.name => :retract
+    :correction_aired(sent) if sent.race == ballot.name => :correction_aired
+    :end_review(sent) if sent.race == ballot.name => :end_review
+    else => none
+  }
+
+  race.follows(was.status, ruling)
 }
 
 // Whether an event's names for a race and a district mean this district of this ballot.
