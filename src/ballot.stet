@@ -12,6 +12,8 @@ pub type Ballot {
   pub readonly nominees: List<Nominee>,  // for each candidate
   pub readonly districts: Map<Text, District>,
 }
+  claim setup.are_distinct(@nominees.map(nominee => nominee.name))
+  claim every _, district in @districts { district < @districts.size }
 
 // Whether the ballot has just this race's names, numbered as the setup lists them, and gives each
 // candidate their own party.
@@ -32,6 +34,7 @@ pub spec fn Ballot.is_for(self, race: RaceSetup, parties: [Party]) -> Bool {
 }
 
 pub fn Ballot.new(race: RaceSetup, parties: [Party]) -> Ballot fails Problem {
+  proved require setup.are_distinct(race.candidates.map(candidate => candidate.name))
   proved require setup.are_distinct(race.districts.map(district => district.name))
   claim if succeeds { result.is_for(race, parties) }
   claim if succeeds {
@@ -64,9 +67,16 @@ pub fn Ballot.candidate(self, name: Str) -> Candidate fails Refusal {
   @nominees.find_where(nominee => nominee.name == name) else fail :unknown_candidate(name)
 }
 
+// Whether a count lists all of the race's candidates, and nobody else.
+pub spec fn Ballot.is_listed_in(self, votes: Map<Text, Votes>) -> Bool {
+  every nominee in @nominees { votes.has(nominee.name) }
+    and every name, _ in votes { @nominees.any(nominee => nominee.name == name) }
+}
+
 // Puts a count in the candidates' order. It has to list them all, since taking a missing one as 0
 // would hand their rival a lead.
 pub fn Ballot.count(self, votes: Map<Text, Votes>) -> List<Votes> fails Refusal {
+  claim succeeds == @is_listed_in(votes)
   claim if succeeds {
     result.size == @nominees.size
       and every candidate, nominee in @nominees { votes.get(nominee.name) == result[candidate] }

@@ -28,6 +28,9 @@ pub type Desk {
     every nominee in ballot.nominees { nominee.party < @chamber.parties.size }
   }
 
+  // Each race has figures and closing times for just the candidates and districts on its ballot.
+  claim every number, race in @races { fits(race, @ballots[number]) }
+
   // Each race is found by its own name, and by no other.
   claim every number, ballot in @ballots { @race_numbers.get(ballot.name) == number }
   claim every name, number in @race_numbers {
@@ -44,6 +47,12 @@ pub type Desk {
   claim every race in @races {
     every analyst, given in race.sign_offs { @roles.get(analyst) == given.role }
   }
+
+spec fn fits(race: Race, ballot: Ballot) -> Bool {
+  race.figures.totals.size == ballot.nominees.size
+    and race.figures.counts.size == ballot.districts.size
+    and race.polls.closes.size == ballot.districts.size
+}
 
 spec fn counts_as(ballot: Ballot, status: Status, seat: Seat) -> Bool {
   match status {
@@ -119,6 +128,20 @@ pub fn Desk.subjects(self) -> List<Subject> {
 pub fn Desk.apply(edit self, event: Event) -> List<Subject> fails Refusal {
   claim if fails { identical(self, old self) }
   claim @races.size == (old @races).size
+
+  // An event is accepted exactly when it's valid.
+  claim match event {
+    :clock(reading) =>
+      fails == (old @now is some(now) and reading.now < now and not reading.set_back)
+    :control_correction_aired => succeeds == (old @chamber.control is :correction_owed(_))
+    else => fails or @ballots.any(ballot => event.is_about(ballot.name))
+  }
+
+  claim every number, was in old @races {
+    if event.is_about(@ballots[number].name) {
+      succeeds == effects.is_valid(event, @ballots[number], was, @roles)
+    }
+  }
 
   // No event changes the team's names or rules.
   claim identical(@ballots, old @ballots) and identical(@roles, old @roles)

@@ -1,9 +1,27 @@
-// What an accepted event does to one race, for the claims on Desk.apply. `was` is the race before
-// the event, and `race` is the same race after it. These go by the names that the event uses, and
-// share no code with the desk's lookups, so that a slip in those can't agree with itself.
+// When one race accepts an event, and what that does to it, for the claims on Desk.apply. `was` is
+// the race before the event, and `race` is the same race after it. These go by the names that the
+// event uses, and share no code with the desk's lookups, so that a slip in those can't agree with
+// itself.
 import ./ballot { Ballot }
 import ./events { Event }
 import ./race { Race, Ruling }
+
+// Whether an event that names this race has to be accepted.
+pub spec fn is_valid(event: Event, ballot: Ballot, was: Race, roles: Map<Text, Text>) -> Bool {
+  match event {
+    :polls_close(sent) => ballot.districts.has(sent.district)
+    :count(sent) => ballot.districts.has(sent.district) and ballot.is_listed_in(sent.votes)
+    :estimate(sent) => ballot.districts.has(sent.district)
+    :sign_off(sent) => roles.has(sent.analyst) and any candidate, nominee in ballot.nominees {
+      nominee.name == sent.candidate and was.takes_sign_off(sent.analyst, candidate)
+    }
+    :withdraw_sign_off(sent) => was.sign_offs.has(sent.analyst)
+    :retract(sent) => roles.has(sent.analyst) and was.status is not :under_review(_)
+    :end_review(sent) => roles.has(sent.analyst) and was.status is :under_review(none)
+    :correction_aired(_) => was.status is :under_review(some(_))
+    :clock(_) | :control_correction_aired => false
+  }
+}
 
 pub spec fn counts_follow(event: Event, ballot: Ballot, was: Race, race: Race) -> Bool {
   race.figures.counts.size == was.figures.counts.size
