@@ -35,13 +35,16 @@ pub type Chamber {
   claim @parties.sum(party => party.holdovers) + @seats.size == @size
   claim every seat in @seats { is_known(seat, @parties.size) }
   claim if @control is :projected(outcome) { is_certain(outcome, @size, @parties, @seats) }
+  claim if @control is :undecided {
+    every outcome: Outcome { not is_certain(outcome, @size, @parties, @seats) }
+  }
 
 pub spec fn is_known(seat: Seat, parties: Int) -> Bool {
   if seat is :leaning(party) | :projected(party) { party < parties } else { true }
 }
 
 // Whether the outcome holds however the seats that aren't projected turn out.
-spec fn is_certain(outcome: Outcome, size: Int, parties: [Party], seats: [Seat]) -> Bool {
+pub spec fn is_certain(outcome: Outcome, size: Int, parties: [Party], seats: [Seat]) -> Bool {
   open = seats.count(seat => seat is not :projected(_))
   match outcome {
     :controlled_by(number) => number < parties.size
@@ -55,6 +58,14 @@ spec fn is_certain(outcome: Outcome, size: Int, parties: [Party], seats: [Seat])
 spec fn would_control(party: Party, won: Int, size: Int) -> Bool {
   held = party.holdovers + won
   party.can_control and (held > size - held or (held == size - held and party.breaks_ties))
+}
+
+// The desk never has to choose between outcomes, so the order of the parties can't decide control.
+pub proof fn only_one_outcome_is_certain(chamber: Chamber, one: Outcome, other: Outcome) {
+  require chamber.parties.count(party => party.breaks_ties) <= 1
+  require is_certain(one, chamber.size, chamber.parties, chamber.seats)
+  require is_certain(other, chamber.size, chamber.parties, chamber.seats)
+  claim one == other
 }
 
 // Returns none unless the holdovers and the races fill the chamber exactly.

@@ -24,6 +24,7 @@ pub type Desk {
   race_numbers: Map<Text, RaceNumber>,
 }
   claim @ballots.size == @races.size and @chamber.seats.size == @races.size
+  claim @chamber.parties.count(party => party.breaks_ties) <= 1
   claim every ballot in @ballots {
     every nominee in ballot.nominees { nominee.party < @chamber.parties.size }
   }
@@ -217,19 +218,26 @@ pub fn Desk.apply(edit self, event: Event) -> List<Subject> fails Refusal {
     }
   }
 
+  // Control is only withdrawn once it's in doubt, and its correction is owed until it's aired.
   claim match old @chamber.control {
-    :projected(outcome) =>
-      @chamber.control == :projected(outcome) or @chamber.control == :correction_owed(outcome)
-    :correction_owed(outcome) =>
-      @chamber.control == :correction_owed(outcome) or event is :control_correction_aired
-    :undecided => true
+    :projected(outcome)
+      if chamber.is_certain(outcome, @chamber.size, @chamber.parties, @chamber.seats) =>
+        @chamber.control == :projected(outcome)
+    :projected(outcome) => @chamber.control == :correction_owed(outcome)
+    :correction_owed(outcome) if event is not :control_correction_aired =>
+      @chamber.control == :correction_owed(outcome)
+    :correction_owed(_) | :undecided => @chamber.control is not :correction_owed(_)
   }
 
-  // Every change to a race or to control is reported.
+  // Every change to a race, the tally or control is reported.
   claim if succeeds {
     every number, race in @races {
       race.status == (old @races)[number].status or result.has(:race(number))
     }
+  }
+
+  claim if succeeds {
+    @chamber.tally() == (old @chamber).tally() or result.has(:tally)
   }
 
   claim if succeeds {
