@@ -19,6 +19,21 @@ pub fn about(desk: Desk, subject: Subject) -> Wording {
     :control => desk.chamber.control is :correction_owed(_)
   }
 
+  // While any of a race's polls are open, the permitted words name nobody.
+  claim if subject is :race(number) and not desk.races[number].polls.are_closed() {
+    name = desk.ballots[number].name
+    result.permitted == "{name} is too early to call."
+      or result.permitted == "{name} is under review, and counts for no party."
+  }
+
+  // The words for a projection name its winner, with their own party and race.
+  claim if subject is :race(number) and desk.races[number].status is :projected(winner) {
+    ballot = desk.ballots[number]
+    nominee = ballot.nominees[winner]
+    party = desk.chamber.parties[nominee.party]
+    result.permitted == "We project that {nominee.name} ({party.name}) will win {ballot.name}."
+  }
+
   match subject {
     :race(number) => about_race(desk, number)
     :tally => Wording { permitted: tally_text(desk) }
