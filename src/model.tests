@@ -14,7 +14,8 @@ const staff: List<Text> = ["Ann", "Bo", "Cy", "Ed"]  // Ed is the editor.
 
 fn hour(n: Int) -> Moment { Moment.epoch() + 1h * n }
 
-fn new_desk() -> Desk {
+// The desk for a model that has seen no events.
+fn new_desk(model: Model) -> Desk {
   race = `
     {"name": "NAME",
     "candidates": [{"name": "0", "party": "Red"}, {"name": "1", "party": "Blue"}],
@@ -31,7 +32,17 @@ fn new_desk() -> Desk {
                "sign_offs": {"analyst": 2, "editor": 1}}}
     `
   races = ["0", "1", "2"].map(name => race.replace("NAME", name))
-  Desk.new(json.decode_strict<Setup>(text.replace("RACES", races.join(","))))
+  var setup = json.decode_strict<Setup>(text.replace("RACES", races.join(",")))
+  if model.tie_breaker is some(who) { setup.parties[who].breaks_ties = true }
+  for number, modeled in model.races {
+    for place in 0..2 {
+      edit district = setup.races[number].districts[place]
+      district.expected_votes = modeled.uncounted[place]
+      district.polls_close = hour(modeled.closes[place])
+    }
+  }
+
+  Desk.new(setup)
 }
 
 type ModelRace {
@@ -83,9 +94,22 @@ fn ModelRace.settle(edit self, now: Int) {
 
 type Model {
   races: List<ModelRace> = List.filled(3, ModelRace {}),
+  tie_breaker: Int? = none,
   now: Int = 0,
   control: Text? = none,
   control_owed: Text? = none,
+}
+
+// Its districts differ, so that a desk can't mix up their figures and still agree with it.
+fn varied_model(seed: u64) -> Model {
+  var model = Model {}, rng = random.new(seed)
+  if rng.below(3) > 0 { model.tie_breaker = rng.below(2) }
+  for edit race in model.races {
+    race.uncounted = [10 * rng.below(6), 10 * rng.below(6)]
+    race.closes = [1 + rng.below(4), 1 + rng.below(4)]
+  }
+
+  model
 }
 
 fn Model.settle(edit self) {
@@ -97,6 +121,8 @@ fn Model.settle(edit self) {
   outcome: Text? = match (red, blue) {
     (3 | 4, _) => "Red"
     (_, 3) => "Blue"
+    (2, _) if @tie_breaker == 0 => "Red"
+    (_, 2) if @tie_breaker == 1 => "Blue"
     (2, 2) => "no party"
     else => none
   }
@@ -164,34 +190,49 @@ fn Model.step(edit self, edit rng: random.Rng) -> (Event, Bool) {
   }
 }
 
-// How each subject's wording has to begin, and what its correction has to say was projected.
+// Each subject's permitted wording, and what its correction has to say was projected.
 fn Model.script(self) -> List<(Text, Text?)> {
-  var script = List<(Text, Text?)>(), held = [1, 0]
+  var script = List<(Text, Text?)>(), held = [1, 0], leans = [0, 0], early = 0, reviewed = 0
   for number, race in @races {
-    var opening = "{number} is too early"
-    for who, party in parties {
-      if race.leans_to(who, @now) { opening = "{number} is leaning to {who} ({party})" }
-    }
-
-    if race.is_under_review { opening = "{number} is under review" }
-    if race.winner is some(who) {
-      opening = "We project that {who} ({parties[who]}) will win {number}."
+    words = if race.winner is some(who) {
       held[who] += 1
+      "We project that {who} ({parties[who]}) will win {number}."
+    } else if race.is_under_review {
+      reviewed += 1
+      "{number} is under review, and counts for no party."
+    } else if [0, 1].find_where(who => race.leans_to(who, @now)) is some(leader) {
+      leans[leader] += 1
+      "{number} is leaning to {leader} ({parties[leader]}). That is not a projection."
+    } else {
+      early += 1
+      "{number} is too early to call."
     }
 
-    script.push((opening, race.owed.map(who => "that {who} ({parties[who]}) would win {number}.")))
+    script.push((words, race.owed.map(who => "that {who} ({parties[who]}) would win {number}.")))
   }
 
-  script.push(("Seats in it, held over or projected: Red {held[0]}, Blue {held[1]}.", none))
-  var control = @control.map(who => "We project that {who} will control") else "It is too early"
-  if @control_owed is not none { control = "Control of it is under review" }
+  var tally = "Seats in it, held over or projected: Red {held[0]}, Blue {held[1]}."
+  match (leans[0], leans[1]) {
+    (0, 0) => {}
+    (red, 0) => tally.add(" Leaning: Red {red}.")
+    (0, blue) => tally.add(" Leaning: Blue {blue}.")
+    (red, blue) => tally.add(" Leaning: Red {red}, Blue {blue}.")
+  }
+
+  if early > 0 { tally.add(" Too early: {early}.") }
+  if reviewed > 0 { tally.add(" Under review: {reviewed}.") }
+  script.push(("{tally} Total: 4.", none))
+
+  var control = @control.map(who => "We project that {who} will control it.")
+    else "It is too early to say who will control it."
+  if @control_owed is not none { control = "Control of it is under review." }
   script.push((control, @control_owed.map(who => "that {who} would control")))
   script
 }
 
 // Returns all the wording that the night produced.
-fn run_night(seed: u64, steps: Int) -> Set<Text> {
-  var desk = new_desk(), model = Model {}, rng = random.new(seed), said = Set<Text>()
+fn run_night(take start: Model, seed: u64, steps: Int) -> Set<Text> {
+  var desk = new_desk(start), model = start, rng = random.new(seed), said = Set<Text>()
   for _ in 0..steps {
     (event, should_be_accepted) = model.step(edit rng)
     model.settle()
@@ -208,8 +249,8 @@ fn run_night(seed: u64, steps: Int) -> Set<Text> {
     expected = model.script()
     for at, subject in desk.subjects() {
       words = wording.about(desk, subject)
-      (opening, withdrawn) = expected[at]
-      expect words.permitted.starts_with(opening)
+      (permitted, withdrawn) = expected[at]
+      expect words.permitted == permitted
       expect (words.correction is none) == (withdrawn is none)
       expect (words.correction else "").contains(withdrawn else "")
       expect changed.has(subject) == (words != before[at])
@@ -220,10 +261,24 @@ fn run_night(seed: u64, steps: Int) -> Set<Text> {
   said
 }
 
-test "a desk says what the model does" (seed: u64) { _ = run_night(seed, 300) }
+test "a desk says what the model does" (seed: u64) { _ = run_night(Model {}, seed, 300) }
+
+test "it does so whatever the districts expect, and whoever breaks ties" (
+  setup_seed: u64,
+  seed: u64,
+) {
+  _ = run_night(varied_model(setup_seed), seed, 300)
+}
+
+test "with a party to break ties, a long night never leaves nobody in control" {
+  who = each(0, 1)
+  said = run_night(Model { tie_breaker: who }, 1, 10_000)
+  expect said.has("We project that {parties[who]} will control it.")
+  expect not said.any(line => line.contains("no party will"))
+}
 
 test "a long night reaches every outcome, and every cause of a correction" {
-  said = run_night(1, 30_000)
+  said = run_night(Model {}, 1, 30_000)
   for phrase in [
     "Red will control",
     "Blue will control",
