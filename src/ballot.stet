@@ -89,6 +89,8 @@ pub fn Ballot.count(self, votes: Map<Text, Votes>) -> List<Votes> fails Refusal 
 }
 
 pub fn Ballot.seat(self, status: Status) -> Seat {
+  require if status is :leaning(candidate) | :projected(candidate) { candidate < @nominees.size }
+
   match status {
     :too_early => :too_early
     :leaning(candidate) => :leaning(@nominees[candidate].party)

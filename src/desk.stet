@@ -4,6 +4,7 @@ import ./chamber { Chamber, Seat }
 import ./effects
 import ./events { Decision, Event, Refusal }
 import ./figures { Figures }
+import ./margins
 import ./policy { Policy, SignOff }
 import ./race { Race, Status, Update }
 import ./setup { Problem, RaceSetup, Setup }
@@ -129,6 +130,9 @@ pub fn Desk.subjects(self) -> List<Subject> {
 pub fn Desk.apply(edit self, event: Event) -> List<Subject> fails Refusal {
   claim if fails { identical(self, old self) }
   claim @races.size == (old @races).size
+
+  // No event crashes the desk. These two could only overflow with more figures than memory holds.
+  claim never panics except [prelude.Slice.sum, margins.Margin.is_enough]
 
   // An event is accepted exactly when it's valid.
   claim match event {
@@ -268,9 +272,7 @@ pub fn Desk.apply(edit self, event: Event) -> List<Subject> fails Refusal {
 
   if not changed.is_empty() {
     tally_before = @chamber.tally()
-    @chamber.update(
-      List.filled_by(@races.size, number => @ballots[number].seat(@races[number].status))
-    )
+    @chamber.update(seats_for(@ballots, @races))
     if @chamber.tally() != tally_before { changed.push(:tally) }
   }
 
@@ -278,8 +280,21 @@ pub fn Desk.apply(edit self, event: Event) -> List<Subject> fails Refusal {
   changed
 }
 
+fn seats_for(ballots: [Ballot], races: [Race]) -> List<Seat> {
+  proved require ballots.size == races.size
+    and every number, race in races { fits(race, ballots[number]) }
+  claim result.size == races.size
+  claim every number, race in races { counts_as(ballots[number], race.status, result[number]) }
+
+  var seats = List<Seat>()
+  for number, race in races { seats.push(ballots[number].seat(race.status)) }
+  seats
+}
+
 // Returns whether the race's status changed.
 fn update_race(edit race: Race, update: Update) -> Bool {
+  proved require race.fits(update)
+
   before = race.status
   race.apply(update)
   race.status != before

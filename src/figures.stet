@@ -49,6 +49,10 @@ pub fn Figures.replace_count(edit self, district: District, count: [Votes]) {
 
   claim @estimates == old @estimates and @totals.size == (old @totals).size
 
+  prove every candidate, total in @totals { 0 <= total <= @counts.size * Int.max_value() } by {
+    sum_bounds(@counts, row => row.get(candidate) else 0, 0, Int.max_value())
+  }
+
   previous = replace(edit @counts[district], copy count)
   for candidate, votes in count { @totals[candidate] += i128(votes) - previous[candidate] }
 }
@@ -62,6 +66,7 @@ pub fn Figures.replace_estimate(edit self, district: District, uncounted: Votes)
 
   claim @counts == old @counts and @totals == old @totals
 
+  proof sum_bounds(@estimates, votes => votes, 0, Int.max_value())
   @uncounted += i128(uncounted) - @estimates[district]
   @estimates[district] = uncounted
 }

@@ -112,6 +112,17 @@ spec fn Race.owes(self, candidate: Candidate, cause: Cause) -> Bool {
   @status is :under_review(some(owed)) and owed.candidate == candidate and owed.cause == cause
 }
 
+// Whether the update is for one of the race's districts, with a figure for each of its candidates.
+pub spec fn Race.fits(self, update: Update) -> Bool {
+  match update {
+    :polls_close(district, _) => district < @polls.closes.size
+    :count(district, count, _) =>
+      district < @figures.counts.size and count.size == @figures.totals.size
+    :estimate(district, _) => district < @figures.estimates.size
+    else => true
+  }
+}
+
 pub spec fn Race.takes_sign_off(self, analyst: Str, candidate: Int) -> Bool {
   @status is not :under_review(_)
     and not @sign_offs.has(analyst)
@@ -133,6 +144,7 @@ pub fn Race.new(
 
 // This is the only way to change a race.
 pub fn Race.apply(edit self, update: Update) fails Refusal {
+  proved require @fits(update)
   claim if fails { identical(self, old self) }
   claim identical(@policy, old @policy)
   claim if succeeds { @follows(old @status, ruling_in(update)) }
