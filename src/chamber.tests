@@ -2,6 +2,10 @@ const red = Party { name: "Red", holdovers: 1 }
 const blue = Party { name: "Blue", holdovers: 1 }
 
 fn chamber_with(parties: [Party], seats: [Seat]) -> Chamber {
+  require every seat in seats {
+    if seat is :leaning(party) | :projected(party) { party < parties.size }
+  }
+
   size = parties.sum(party => party.holdovers) + seats.size
   var chamber = Chamber.of(size, copy parties, seats.size) else panic("the seats add up")
   chamber.update(copy seats)

@@ -29,6 +29,12 @@ table BadLine  | text: Str                             | reason: Str {
   negative     | `{"type":"count","race":"North","district":"Port","votes":{"Ames":-1,"Boyd":2}}` | `"votes.*": must be at least 0`
   twice        | `{"type":"count","race":"North","district":"Port","votes":{"Ames":1,"Ames":2}}` | `"votes.*": appears twice`
   misspelled   | `{"type":"estimate","race":"North","district":"Port","uncounted":1,"districts":2}` | "districts isn't allowed here. Did you mean district?"
+  district     | `{"type":"estimate","race":"North","district":"Valley","uncounted":0}` | `that race has no district "Valley"`
+  candidate    | `{"type":"sign_off","race":"North","analyst":"Ed","candidate":"Cruz"}` | `that race has no candidate "Cruz"`
+  analyst      | `{"type":"retract","race":"North","analyst":"Zed"}` | `"Zed" isn't on the roster`
+  partial      | `{"type":"count","race":"North","district":"Port","votes":{"Ames":1},"uncounted":0}` | `the count leaves out "Boyd"`
+  no_estimate  | `{"type":"estimate","race":"North","district":"Port"}` | `"uncounted": is needed`
+  below_zero   | `{"type":"estimate","race":"North","district":"Port","uncounted":-1}` | `"uncounted": must be at least 0`
   no_offset    | `{"type":"clock","now":"2026-11-03T21:00:00"}` | `"now": must be a date and time, such as 2026-01-02T03:04:05Z`
 }
 
@@ -63,6 +69,45 @@ test "nothing is printed without a good setup and a feed" with scenarios {
       == CommandResult { exit_code: 2, stderr: "calldesk: setup: \"x\": no such file or folder\n" }
     expect run_command("setup x")
       == CommandResult { exit_code: 2, stderr: "calldesk: feed: \"x\": no such file or folder\n" }
+  })
+}
+
+// Each of these would loosen the team's rules, if it were skipped, rounded or given a default.
+table BadSetup | good: Str                  | bad: Str                           | reason: Str {
+  misspelled   | `"lead_points": 3`         | `"lead_point": 3`                  | `"policy.lean": line 15: lead_point isn't allowed here. Did you mean lead_points?`
+  too_precise  | `"lead_points": 3`         | `"lead_points": 3.004`             | `"policy.lean.lead_points": must have at most 2 digits after the point`
+  no_expected  | `, "expected_votes": 4000` | ""                                 | `"races[0].districts[1].expected_votes": is needed`
+  no_keep      | `"keep": {"lead_points": 0.5, "lead_over_uncounted": 50},` | "" | `"policy.keep": is needed`
+  role_twice   | `"analyst": 1,`            | `"analyst": 2, "analyst": 1,`      | `"policy.sign_offs.*, line 18": appears twice`
+}
+
+test "a rule that's misspelled, missing or ambiguous stops the desk from starting" with scenarios {
+  slip = each(BadSetup.all)
+  with_tool(() => {
+    write_file("wrong", demo_setup_json.replace(slip.good, slip.bad))
+    expect run_command("wrong night")
+      == CommandResult { exit_code: 2, stderr: "calldesk: setup: {slip.reason}\n" }
+  })
+}
+
+table Split   | meadow: Str                           | controller: Str {
+  plain       | `"holdovers": 2`                      | "no party"
+  tie_breaker | `"holdovers": 2, "breaks_ties": true` | "Meadow"
+  label       | `"holdovers": 2, "breaks_ties": true, "can_control": false` | "no party"
+}
+
+test "an even split goes on air as the setup file says" with scenarios {
+  split = each(Split.all)
+  setup = demo_setup_json
+    .replace(`"seats": 5`, `"seats": 8`)
+    .replace(`"holdovers": 2`, `"holdovers": 4`)
+    .replace(`"holdovers": 1`, split.meadow)
+  with_tool(() => {
+    write_file("setup", setup)
+    expect run_command("setup night").stdout.lines().last_items(2) == [
+      "Seats in the Senate, held over or projected: Harbor 4, Meadow 4, Independent 0. Total: 8.",
+      "We project that {split.controller} will control the Senate.",
+    ]
   })
 }
 

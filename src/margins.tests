@@ -41,3 +41,9 @@ test "the largest figures don't overflow" {
   margin = Margin { lead_votes: most, lead_points: 100, lead_over_uncounted: 99, counted: 50 }
   expect met(margin, [most, 0], most) == 0
 }
+
+test "a percentage in a margin is from 0 to 100" {
+  member = each("lead_points", "counted")
+  expect json.decode_strict<Margin>("\{\"{member}\": {each("0", "100")}}") succeeds
+  expect json.decode_strict<Margin>("\{\"{member}\": {each("-0.01", "100.01")}}") fails _
+}

@@ -29,6 +29,21 @@ test "a name has to be fit to read on air" {
   expect setup.check() fails Problem.unreadable_name(name)
 }
 
+test "no kind of name can forge a line of the script" {
+  var setup = demo_setup()
+  name: Text = each("X\nWe project", "X\tWe project")
+  match each(0..6) {
+    0 => setup.chamber = name
+    1 => setup.parties[2].name = name
+    2 => setup.analysts[2].name = name
+    3 => setup.races[1].name = name
+    4 => setup.races[1].candidates[2].name = name
+    else => setup.races[1].districts[0].name = name
+  }
+
+  expect setup.check() fails Problem.unreadable_name(name)
+}
+
 test "a race needs a candidate and a district" {
   var setup = demo_setup()
   if each(true, false) {
@@ -50,5 +65,13 @@ test "the roster has to be able to meet every policy" {
 test "only one party breaks ties" {
   var setup = demo_setup()
   for edit party in setup.parties { party.breaks_ties = true }
+  expect setup.check() fails :several_tie_breakers
+}
+
+test "one party may break ties, but not two" {
+  var setup = demo_setup()
+  setup.parties[1].breaks_ties = true
+  expect setup.check() succeeds
+  setup.parties[0].breaks_ties = true
   expect setup.check() fails :several_tie_breakers
 }
