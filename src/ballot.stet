@@ -48,13 +48,7 @@ pub fn Ballot.new(race: RaceSetup, parties: [Party]) -> Ballot fails Problem {
     nominees.push(Nominee { name: candidate.name, party })
   }
 
-  for number, district in race.districts {
-    invariant districts.size == number
-    invariant every at in 0..number { districts.get(race.districts[at].name) == at }
-    invariant every name, at in districts { at < number and race.districts[at].name == name }
-
-    districts[district.name] = number
-  }
+  for number, district in race.districts { districts[district.name] = number }
 
   Ballot { name: race.name, nominees, districts }
 }

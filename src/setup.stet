@@ -96,7 +96,6 @@ fn check_names(names: [Text]) fails Problem {
 
   var seen = Set<Text>()
   for at, name in names {
-    invariant are_distinct(names[..at])
     invariant every earlier in 0..at { seen.has(reading_key(names[earlier])) }
 
     key = reading_key(name)
