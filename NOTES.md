@@ -15,8 +15,11 @@ SPEC.md is a brief, so these were decided here. Each gives today's answer.
 3. No race leans or stays projected unless the votes meet the team's margin, and never for someone who is tied or behind.
 4. A district's new count replaces its previous one, so no vote is counted twice.
 5. A race under review counts for no party, and the seat categories add up to the chamber's size.
-6. A projection, of a race or of control, is never dropped or changed without a correction, which stays owed until it has been aired.
-7. An event that's refused changes nothing.
+6. A projection, of a race or of control, is never dropped or changed without a correction, which stays owed until that correction has been aired.
+7. An event that's refused changes nothing, and a valid one is never refused.
+8. Apart from the clock, an event changes only the race that it names, and only the named district's figures.
+9. A sign-off comes only from its own analyst, and doesn't count once it's withdrawn.
+10. The desk starts with exactly the setup's parties, roster, policies, closing times and expected votes.
 
 ## Other rules
 - A control correction doesn't wait for its race's, or the other way round. Each is marked as aired separately.

@@ -80,16 +80,35 @@ fn main() {
 
 ## What's proved, and what's tested
 
-These are proved, of a desk's state after any events:
+The proofs begin at a `Setup` or an `Event` that has already been read, and end at the desk's state and a few of its words.
+
+**Proved of `Desk.new`,** when it accepts a setup:
+- The desk has the setup's seats and parties, including who breaks ties, and its roster. Each race has its own policy, candidates, closing times and expected votes, with nothing counted or signed off.
+- No two parties, analysts or races have exactly the same name, and nor do two candidates or districts in a race. At most one party breaks ties.
+
+**Proved of a desk, after any events:**
 - No race is leaning or projected before its last polls close, by the desk's clock.
 - A projected race has the required sign-offs for its winner, from separate names on the roster, in their own roles.
-- A leaning race meets `lean`, a new projection meets `project`, and a standing one meets `keep`. Nobody who is tied or behind meets a margin.
-- A district's new count replaces its previous one, and the totals hold each district's latest count exactly once.
+- A leaning race meets `lean`, and a projected one meets `keep`. Nobody who is tied or behind meets a margin.
+- Outside a review, a race leans or is projected as soon as it has all that's needed.
+- The totals hold each district's latest count and estimate exactly once.
 - A race under review counts for no party, and the seat categories add up to the chamber's size.
-- Control is only projected while it holds however the seats that aren't projected turn out.
-- A projection, of a race or of control, either stands or becomes a correction, which stays owed until an event says that it was aired.
-- An event that's refused changes nothing.
+- Unless its correction is owed, control is projected exactly when an outcome holds however the seats that aren't projected turn out. Two outcomes never do.
 
-These are only tested: checking the setup and building the desk from it, matching an event's names to the right race, district and candidate, which decisions are refused, when sign-offs lapse and races begin to lean, the words themselves, and the command. Long random nights are compared with a separate, slow model. A script runs 650 races and nearly a million counts through the command, which takes about a second.
+**Proved of each call of `Desk.apply`,** by the names that the event uses ([src/effects.stet](src/effects.stet) has the terms):
+- An event is accepted exactly when its names are known and the feed's rules allow it. One that's refused changes nothing.
+- Apart from the clock, an event leaves every race that it doesn't name as it was. No event changes the parties, the roster or a policy.
+- A count, an estimate or a closing time replaces that district's previous one, and nothing else changes them. Each candidate gets the votes that were sent under their name.
+- A sign-off only comes from an event with that analyst, race and candidate. It stands until they withdraw it, the candidate falls below `keep` or the race goes under review, and then it's gone.
+- A new projection meets `project`. A race only goes under review if it's retracted or its projection loses what it needs, and only that race's `end_review` brings it out.
+- A projection, of a race or of control, either stands or becomes a correction, which stays owed until an event says that this very correction was aired. A race's correction records who was projected, and the true cause.
+- Every change to a race's status, the tally or control is among the subjects that are returned.
+- No event crashes the desk, except by overflow when votes are summed or compared with a margin. That arithmetic has 128 bits, and is checked at run time.
+
+**Proved of the words:** a correction is given exactly while one is owed, a race's permitted words name no candidate while its polls are open, and a projected race's name its winner and their party.
+
+**Checked at run time,** as each value is read or made: votes aren't negative, `lead_points` and `counted` are from 0 to 100, a policy asks for at least one sign-off, and its `keep` asks for no more than its `project`.
+
+**Only tested:** reading the JSON, that a good setup is accepted, the setup's other checks (such as that "Ann" and "ann" are one person), the reason that a refusal gives, that `Desk.apply` returns no subject that didn't change, the rest of the words (leans, corrections, the tally and control), and the command. Long random nights, with varied districts and tie-breakers, are compared with a separate, slow model. A script runs 650 races and nearly a million counts through the command, which takes about a second.
 
 The desk trusts its feed for the time, and for who sent each decision. [NOTES.md](NOTES.md) has the choices that were made where the spec is silent.
