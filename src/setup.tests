@@ -9,6 +9,20 @@ test "one person can't be on the roster twice, however it's spelled" {
   expect setup.check() fails Problem.repeated_name(name)
 }
 
+test "a pasted space, a curly apostrophe or Turkish capitals don't make a second person" {
+  var setup = demo_setup()
+  (first, second) = each(
+    ("Ann Lee", "Ann  Lee"),
+    ("Ann Lee", "Ann\u{A0}Lee"),
+    ("Ann Lee", "Ann Lee\u{2800}"),
+    ("Ann O'Neil", "Ann O\u{2019}Neil"),
+    ("Işık", "IŞIK"),
+  )
+  setup.analysts[0].name = first
+  setup.analysts[1].name = second
+  expect setup.check() fails Problem.repeated_name(second)
+}
+
 test "parties, races, candidates and districts can't share a name" {
   var setup = demo_setup()
   match each(0..4) {
