@@ -35,6 +35,84 @@ test "parties, races, candidates and districts can't share a name" {
   expect setup.check() fails :repeated_name(_)
 }
 
+type Listing = parties | analysts | races | candidates | districts
+
+// What's wrong with the setup, once these two names are added to one of its lists.
+fn problem_with(take setup: Setup, listing: Listing, first: Str, second: Str) -> Problem? {
+  for name in [first, second] {
+    edit race = setup.races[0]
+    match listing {
+      :parties => setup.parties.push(Party { name })
+      :analysts => setup.analysts.push(Analyst { name, role: "analyst" })
+      :races => setup.races.push(RaceSetup { ..race, name })
+      :candidates => race.candidates.push(CandidateSetup { name, party: "Harbor" })
+      :districts => race.districts.push(DistrictSetup { ..race.districts[0], name })
+    }
+  }
+
+  setup.check() catch problem { return problem }
+  none
+}
+
+// The characters that have one of Unicode's properties, and that a name may hold.
+fn chars_with(property: Str) -> List<Char> {
+  ranges = unicode.property_ranges(property) else panic("Unicode has that property")
+  var chars = List<Char>()
+  for range in ranges.chunks(2) {
+    for code in range[0]..=range[1] {
+      if Char.of(u32(code)) is some(c) and not c.is_unsafe_to_print() { chars.push(c) }
+    }
+  }
+
+  chars
+}
+
+// Pairs of spellings that a reader takes for one name.
+fn respellings() -> List<(Text, Text)> {
+  var pairs = List<(Text, Text)>()
+  for blank in chars_with("White_Space") + ['\u{2800}'] {
+    for spaced in ["X{blank}Y", "X {blank}Y", "{blank}X Y", "X Y{blank}"] {
+      pairs.push(("X Y", spaced))
+    }
+  }
+
+  for unseen in chars_with("Default_Ignorable_Code_Point") + chars_with("Format") {
+    pairs.push(("X Y", "X {unseen} Y{unseen}"))
+  }
+
+  for dash in chars_with("Dash_Punctuation") { pairs.push(("X-Y", "X{dash}Y")) }
+  for apostrophe in "‘’ʼ`´＇".chars { pairs.push(("X'Y", "X{apostrophe}Y")) }
+  for letter in chars_with("Cased_Letter") {
+    name = "X{letter}Y"
+    for form in [unicode.upper(name), unicode.lower(name), unicode.nfd(name), unicode.nfkc(name)] {
+      if form != name { pairs.push((name, form)) }
+    }
+  }
+
+  pairs + [("Işık", "IŞIK"), ("ipek", "İPEK"), ("ipek", unicode.nfd("İPEK"))]
+}
+
+test "no list takes one name in two spellings" {
+  setup = demo_setup()
+  listing = each(Listing.all)
+  missed = respellings().filter(((first, second)) => {
+    problem_with(setup, listing, first, second) != Problem.repeated_name(second)
+  })
+
+  expect missed == []
+}
+
+test "names that differ in a letter, an accent, a digit or a break are all accepted" {
+  setup = demo_setup()
+  listing = each(Listing.all)
+  endings = ["", "e", "é", "ee", "i", "í", "1", "12", "1 2", "1-2", "1.2", "'e", " e", "李", "ж"]
+  for at, first in endings {
+    for second in endings[..at] {
+      expect problem_with(setup, listing, "X{first}", "X{second}") is none
+    }
+  }
+}
+
 test "a name has to be fit to read on air" {
   var setup = demo_setup()
   name: Text =
