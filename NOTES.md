@@ -27,6 +27,6 @@ SPEC.md is a brief, so these were decided here. Each gives today's answer.
 - "No party will control" supposes that any party could win any seat that isn't projected, even where it has no candidate, so it can come late but never early.
 - An analyst can add a sign-off to a race that's already projected, while the projection margin is met. The race then survives one withdrawal more.
 - Signing off twice, retracting a race that's under review, and airing a correction that isn't owed are refused.
-- The setup refuses two names of one kind that differ only in case, outer spaces or invisible characters. Events have to spell names exactly as the setup does.
+- The setup refuses two names of one kind that differ only in case, spacing, invisible characters, the kind of dash or apostrophe, or a letter's form, such as full-width. Turkish's dotted and dotless i count as one letter. Events have to spell names exactly as the setup does.
 - The setup is refused if the roster can't meet a policy's sign-offs, or if two parties break ties.
 - Unknown JSON members are refused, so that a misspelled rule isn't ignored. Blank lines in the feed are skipped.

@@ -108,14 +108,23 @@ fn check_names(names: [Text]) fails Problem {
   }
 }
 
-// Invisible characters, which come along when a name is pasted, don't make it a different name.
+// What's left of a name without the differences that come from pasting or retyping it.
 fn reading_key(name: Str) -> Text {
-  var visible = ""
-  for c in name.chars {
-    if not unicode.is_default_ignorable(c) { visible.push_char(c) }
+  // The acute accent goes first, since NFKC would make a space of it.
+  var plain = ""
+  for c in unicode.nfkc(name.replace("´", "'")).chars {
+    match c {
+      '\u{2800}' => plain.push(' ')  // Braille's blank, which Unicode doesn't call a space
+      '‘' | '’' | 'ʼ' | '`' => plain.push('\'')
+      _ if unicode.category(c) is :dash_punctuation => plain.push('-')
+      _ if unicode.category(c) is :format or unicode.is_default_ignorable(c) => {}
+      else => plain.push_char(c)
+    }
   }
 
-  unicode.name_key(visible)
+  // Turkish pairs I with ı and İ with i, so the four have to count as one letter.
+  key = unicode.name_key(plain).replace("ı", "i").replace("i\u{307}", "i")
+  unicode.words(key).join(" ")
 }
 
 // A misspelled role would otherwise be found on the night, when no race could be projected.
