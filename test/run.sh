@@ -1,5 +1,6 @@
 #!/bin/sh
-# Checks that the built program answers a live feed at once, while the feed is still open.
+# Checks that the built program answers a live feed at once, while the feed is still open, and that
+# it stops at once if it can't.
 set -eu
 
 cat > setup.json <<'END'
@@ -31,3 +32,26 @@ expect_after '{"type":"sign_off","race":"North","analyst":"Ed","candidate":"Ames
 expect_after '{"type":"retract","race":"North","analyst":"Ed"}' 'CORRECTION OWED'
 exec 3>&-
 wait "$desk"
+
+# Here the output has room for the start of the night, but not for all of it.
+(
+  ulimit -f 1
+  trap '' XFSZ
+  status=0
+  "$PROGRAM" setup.json < feed > out 2> errors || status=$?
+  echo "$status" > status
+) &
+exec 3> feed
+cat >&3 <<'END'
+{"type":"clock","now":"2026-11-03T20:00:00Z"}
+{"type":"sign_off","race":"North","analyst":"Ed","candidate":"Ames"}
+{"type":"retract","race":"North","analyst":"Ed"}
+END
+
+for _ in $(seq 200); do
+  if test -s status; then break; fi
+  sleep 0.1
+done
+test -s status || { echo "the script was cut short, but the desk went on: $(cat out)"; exit 1; }
+test "$(cat status)" = 3
+grep -qF "calldesk: the script can't be written" errors
