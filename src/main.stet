@@ -33,6 +33,17 @@ fn main() -> u8 {
 
 // A bad line mustn't take the desk off the air, so it's reported and the feed goes on.
 fn follow(edit desk: Desk, feed: cli.File?) -> u8 {
+  // No words are lost in silence. Whatever an event changes is written, by a call that reports a
+  // failure, and the desk takes no more events after one.
+  claim never uses Console except [io.write_stdout]
+  claim if succeeds {
+    after Desk.apply returned changed {
+      changed.is_empty() or print_script(subjects: changed) returned _
+    }
+  }
+
+  claim before Desk.apply { io.write_stdout never failed }
+
   reader = io.reader_or_stdin(feed?.path())
   print_script("At the start", desk, desk.subjects())
 
@@ -56,6 +67,8 @@ fn follow(edit desk: Desk, feed: cli.File?) -> u8 {
 }
 
 fn print_script(heading: Str, desk: Desk, subjects: [Subject]) {
+  claim if succeeds { io.write_stdout returned _ }
+
   Console.print("== {heading}")
   for subject in subjects {
     words = wording.about(desk, subject)
