@@ -16,7 +16,7 @@ It prints the whole script, then what each line of the feed changes, and the who
     CORRECTION OWED: Earlier we projected that Ames (Harbor) would win North. We have withdrawn that projection, because the vote figures changed.
     North is under review, and counts for no party.
 
-With no feed file it follows standard input, and answers each line as it arrives. It saves nothing, so keep the feed in a file, and replay it to restart. A line that's refused is reported on standard error and changes nothing, and the feed goes on. The exit code is 0, or 1 if a line was refused, or 2 if the setup is wrong or a file can't be read.
+With no feed file it follows standard input, and answers each line as it arrives. It saves nothing, so keep the feed in a file, and replay it to restart. A line that's refused is reported on standard error and changes nothing, and the feed goes on. The exit code is 0, or 1 if a line was refused, or 2 if the setup is wrong or a file can't be read. If the script can't be written, as when the disk is full or its reader has gone, the command says so and stops at once, with 3.
 
 ## The setup
 
@@ -80,7 +80,7 @@ fn main() {
 
 ## What's proved, and what's tested
 
-The proofs begin at a `Setup` or an `Event` that has already been read, and end at the desk's state and a few of its words.
+The proofs begin at a `Setup` or an `Event` that has already been read, and end at the desk's state, a few of its words and the command's writes.
 
 **Proved of `Desk.new`,** when it accepts a setup:
 - The desk has the setup's seats and parties, including who breaks ties, and its roster. Each race has its own policy, candidates, closing times and expected votes, with nothing counted or signed off.
@@ -107,8 +107,10 @@ The proofs begin at a `Setup` or an `Event` that has already been read, and end 
 
 **Proved of the words:** a correction is given exactly while one is owed, a race's permitted words name no candidate while its polls are open, and a projected race's name its winner and their party.
 
+**Proved of the command:** after each event, it tries to write the words for whatever changed. If a write fails, it takes no more events.
+
 **Checked at run time,** as each value is read or made: votes aren't negative, `lead_points` and `counted` are from 0 to 100, a policy asks for at least one sign-off, and its `keep` asks for no more than its `project`.
 
-**Only tested:** reading the JSON, that a good setup is accepted, the setup's other checks (such as that "Ann" and "ann" are one person), the reason that a refusal gives, that `Desk.apply` returns no subject that didn't change, the rest of the words (leans, corrections, the tally and control), and the command. Long random nights, with varied districts and tie-breakers, are compared with a separate, slow model. A script runs 650 races and nearly a million counts through the command, which takes about a second.
+**Only tested:** reading the JSON, that a good setup is accepted, the setup's other checks (such as that "Ann" and "ann" are one person), the reason that a refusal gives, that `Desk.apply` returns no subject that didn't change, the rest of the words (leans, corrections, the tally and control), and the rest of the command, including how it lays the words out. Long random nights, with varied districts and tie-breakers, are compared with a separate, slow model. A script runs 650 races and nearly a million counts through the command, which takes about a second.
 
 The desk trusts its feed for the time, and for who sent each decision. [NOTES.md](NOTES.md) has the choices that were made where the spec is silent.

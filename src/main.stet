@@ -21,6 +21,9 @@ Options is cli.Cli { setup as "SETUP", feed as "FEED" }
 
 const exit_refused: u8 = 1
 const exit_unreadable: u8 = 2
+const exit_unwritten: u8 = 3
+
+type Unwritten { cause: io.Error }
 
 fn main() -> u8 {
   options = cli.read<Options>("calldesk") catch e { return cli.report(e) }
@@ -28,7 +31,12 @@ fn main() -> u8 {
     return report(exit_unreadable, "setup: {e}")
   }
 
-  follow(edit desk, options.feed) catch e { report(exit_unreadable, "feed: {e}") }
+  follow(edit desk, options.feed) catch e {
+    match e {
+      io.Error(cause) => report(exit_unreadable, "feed: {cause}")
+      Unwritten(lost) => report(exit_unwritten, "the script can't be written: {lost.cause}")
+    }
+  }
 }
 
 // A bad line mustn't take the desk off the air, so it's reported and the feed goes on.
@@ -43,6 +51,7 @@ fn follow(edit desk: Desk, feed: cli.File?) -> u8 {
   }
 
   claim before Desk.apply { io.write_stdout never failed }
+  claim if succeeds { print_script never failed }
 
   reader = io.reader_or_stdin(feed?.path())
   print_script("At the start", desk, desk.subjects())
@@ -69,12 +78,14 @@ fn follow(edit desk: Desk, feed: cli.File?) -> u8 {
 fn print_script(heading: Str, desk: Desk, subjects: [Subject]) {
   claim if succeeds { io.write_stdout returned _ }
 
-  Console.print("== {heading}")
+  var script = "== {heading}\n"
   for subject in subjects {
     words = wording.about(desk, subject)
-    if words.correction is some(correction) { Console.print("CORRECTION OWED: {correction}") }
-    Console.print(words.permitted)
+    if words.correction is some(correction) { script.add("CORRECTION OWED: {correction}\n") }
+    script.add("{words.permitted}\n")
   }
+
+  io.write_stdout(script) catch e { fail Unwritten { cause: e } }
 }
 
 fn report(exit_code: u8, message: Str) -> u8 {

@@ -1,5 +1,5 @@
 // These tests run the real main on a simulated machine.
-import server/scenarios { CommandResult, run_command, write_file }
+import server/scenarios { CommandResult, becomes_true, run_command, start_command, write_file }
 import ./samples { demo_setup_json }
 
 const night: Str = embed "../demo/night.jsonl"
@@ -54,6 +54,18 @@ test "a correction that wasn't aired is still owed at the end" with scenarios {
     output = run_command("setup", input: night.lines()[..7].join("\n")).stdout
     ending = output.cut_text("== At the end\n").1 else panic("a script has an end")
     expect ending.count("CORRECTION OWED: ") == 2
+  })
+}
+
+test "it stops, and says why, when the script's reader goes away" with scenarios {
+  with_tool(() => {
+    command = start_command("setup")
+    expect becomes_true(1s, () => command.stdout().contains("At the start"))
+    command.close_output()
+    command.type_text(night)
+    expect command.wait_for_exit(1s) == 3
+    expect command.stderr()
+      == "calldesk: the script can't be written: \"standard output\": it's closed\n"
   })
 }
 
