@@ -4,8 +4,8 @@ A library, written in Stet, that folds vote counts, estimates and analysts' deci
 
 ## Run it
 
-    stet build
-    tmp/main demo/setup.json demo/night.jsonl
+    stet build src/calldesk/main.stet -o tmp/calldesk
+    tmp/calldesk demo/setup.json demo/night.jsonl
 
 It prints the whole script, then what each line of the feed changes, and the whole script again at the end. In the demo, a district corrects its count after a call ([the full output](demo/script.txt)):
 
@@ -56,20 +56,17 @@ Control is projected when a party's holdovers and projected seats are a majority
 
 ## The library
 
-Start at [src/desk.stet](src/desk.stet). The library reads no clock and no files. This program, saved in src/, prints what a retraction changes:
+Add this folder to a Stet project with `stet add DIR news/calldesk`, or a scope of your own. [calldesk.stet](calldesk.stet) lists what it offers. It reads no clock and no files. This program prints what a retraction changes:
 
 ```stet
 import io
 import json
-import ./desk { Desk }
-import ./events { Decision }
-import ./setup { Setup }
-import ./wording
+import news/calldesk { Decision, Desk, Setup }
 
 fn main() {
   var desk = Desk.new(json.decode_strict<Setup>(io.read_stdin()))
   for subject in desk.apply(:retract(Decision { race: "North", analyst: "Ed" })) {
-    words = wording.about(desk, subject)
+    words = calldesk.about(desk, subject)
     if words.correction is some(correction) { Console.print(correction) }
     Console.print(words.permitted)
   }

@@ -77,7 +77,7 @@ pub spec fn Race.supports(self, candidate: Candidate, margin: Margin) -> Bool {
 
 // Whether the race's status is the one that has to come after `before`, given how the rest of the
 // race stands now. Whether it's then too early or leaning is settled by the claims on Race.
-pub spec fn Race.follows(self, before: Status, ruling: Ruling?) -> Bool {
+internal spec fn Race.follows(self, before: Status, ruling: Ruling?) -> Bool {
   match (before, ruling) {
     (:too_early | :leaning(_), some(:retract)) => @status is :under_review(none)
     (:too_early | :leaning(_), _) => @status is not :under_review(_)
@@ -113,7 +113,7 @@ spec fn Race.owes(self, candidate: Candidate, cause: Cause) -> Bool {
 }
 
 // Whether the update is for one of the race's districts, with a figure for each of its candidates.
-pub spec fn Race.fits(self, update: Update) -> Bool {
+internal spec fn Race.fits(self, update: Update) -> Bool {
   match update {
     :polls_close(district, _) => district < @polls.closes.size
     :count(district, count, _) =>
@@ -143,7 +143,7 @@ pub fn Race.new(
 }
 
 // This is the only way to change a race.
-pub fn Race.apply(edit self, update: Update) fails Refusal {
+internal fn Race.apply(edit self, update: Update) fails Refusal {
   proved require @fits(update)
   claim if fails { identical(self, old self) }
   claim identical(@policy, old @policy)

@@ -3,6 +3,11 @@
 # five times, which makes nearly a million counts. Every race is projected, and then ten are retracted.
 set -eu
 
+work=$(mktemp -d)
+trap 'rm -rf "$work"' EXIT
+stet build src/calldesk/main.stet -o "$work/calldesk"
+cd "$work"
+
 awk 'BEGIN {
   margin = "{\"lead_over_uncounted\": 100}"
   print "{\"chamber\": \"the House\", \"seats\": 650,"
@@ -38,7 +43,7 @@ awk 'BEGIN {
   for (race = 0; race < 10; race++) printf "{\"type\":\"retract\",\"race\":\"R%d\",\"analyst\":\"Ed\"}\n", race
 }' > feed.jsonl
 
-"$PROGRAM" setup.json feed.jsonl > out
+./calldesk setup.json feed.jsonl > out
 sed -n '/^== At the end/,$p' out > ending
 grep -qxF 'Seats in the House, held over or projected: Red 320, Blue 320. Under review: 10. Total: 650.' ending
 grep -qF 'Earlier we projected that Red would control the House.' ending

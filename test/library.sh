@@ -2,7 +2,7 @@
 # Adds the library to a project of its own, as a user would, and runs the README's program there.
 set -eu
 
-library=$(cd "$(dirname "$0")/.." && pwd)
+library=$PWD
 work=$(mktemp -d)
 trap 'rm -rf "$work"' EXIT
 cd "$work"

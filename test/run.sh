@@ -3,6 +3,11 @@
 # it stops at once if it can't.
 set -eu
 
+work=$(mktemp -d)
+trap 'rm -rf "$work"' EXIT
+stet build src/calldesk/main.stet -o "$work/calldesk"
+cd "$work"
+
 cat > setup.json <<'END'
 {"chamber": "the Council", "seats": 1, "parties": [{"name": "Harbor"}],
  "analysts": [{"name": "Ed", "role": "editor"}],
@@ -12,7 +17,7 @@ cat > setup.json <<'END'
 END
 
 mkfifo feed
-"$PROGRAM" setup.json < feed > out &
+./calldesk setup.json < feed > out &
 desk=$!
 exec 3> feed
 
@@ -38,7 +43,7 @@ wait "$desk"
   ulimit -f 1
   trap '' XFSZ
   status=0
-  "$PROGRAM" setup.json < feed > out 2> errors || status=$?
+  ./calldesk setup.json < feed > out 2> errors || status=$?
   echo "$status" > status
 ) &
 exec 3> feed

@@ -2,14 +2,11 @@
 //
 // Drives a Desk from a feed that has one JSON event on each line, and prints the presenters'
 // script.
+import calldesk { Desk, Event, Setup, Subject }
 import cli
 import io
 import json
 import system
-import ./desk { Desk, Subject }
-import ./events { Event }
-import ./setup { Setup }
-import ./wording
 
 // Prints what may be said on air about each race and the chamber, as a feed of events changes it.
 data Options {
@@ -80,7 +77,7 @@ fn print_script(heading: Str, desk: Desk, subjects: [Subject]) {
 
   var script = "== {heading}\n"
   for subject in subjects {
-    words = wording.about(desk, subject)
+    words = calldesk.about(desk, subject)
     if words.correction is some(correction) { script.add("CORRECTION OWED: {correction}\n") }
     script.add("{words.permitted}\n")
   }

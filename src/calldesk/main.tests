@@ -1,9 +1,9 @@
 // These tests run the real main on a simulated machine.
 import server/scenarios { CommandResult, becomes_true, run_command, start_command, write_file }
-import ./samples { demo_setup_json }
+import ../samples { demo_setup_json }
 
-const night: Str = embed "../demo/night.jsonl"
-const script: Str = embed "../demo/script.txt"
+const night: Str = embed "../../demo/night.jsonl"
+const script: Str = embed "../../demo/script.txt"
 
 fn with_tool(scene: fn()) {
   scenarios.run(main, autostart: false, () => {
