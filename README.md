@@ -77,7 +77,7 @@ fn main() {
 
 ## What's proved, and what's tested
 
-The proofs begin at a `Setup` or an `Event` that has already been read, and end at the desk's state, a few of its words and the command's writes.
+The proofs begin at a `Setup` or an `Event` that has already been read, and end at the desk's state, most of its words and the command's writes.
 
 **Proved of `Desk.new`,** when it accepts a setup:
 - The desk has the setup's seats and parties, including who breaks ties, and its roster. Each race has its own policy, candidates, closing times and expected votes, with nothing counted or signed off.
@@ -102,12 +102,12 @@ The proofs begin at a `Setup` or an `Event` that has already been read, and end 
 - Every change to a race's status, the tally or control is among the subjects that are returned.
 - No event crashes the desk, except by overflow when votes are summed or compared with a margin. That arithmetic has 128 bits, and is checked at run time.
 
-**Proved of the words:** a correction is given exactly while one is owed, a race's permitted words name no candidate while its polls are open, and a projected race's name its winner and their party.
+**Proved of the words:** a correction is given exactly while one is owed. A race's permitted words name no candidate while its polls are open, or while it's too early or under review. A lean, a projection and a race's correction each name the right candidate and their party, and only a projection is worded as one. The permitted words only give control to the party that's projected to have it.
 
 **Proved of the command:** after each event, it tries to write the words for whatever changed. If a write fails, it takes no more events.
 
 **Checked at run time,** as each value is read or made: votes aren't negative, `lead_points` and `counted` are from 0 to 100, a policy asks for at least one sign-off, and its `keep` asks for no more than its `project`.
 
-**Only tested:** reading the JSON, that a good setup is accepted, the setup's other checks (such as that "Ann" and "ann" are one person), the reason that a refusal gives, that `Desk.apply` returns no subject that didn't change, the rest of the words (leans, corrections, the tally and control), and the rest of the command, including how it lays the words out. Long random nights, with varied districts and tie-breakers, are compared with a separate, slow model. A script runs 650 races and nearly a million counts through the command, which takes about a second.
+**Only tested:** reading the JSON, that a good setup is accepted, the setup's other checks (such as that "Ann" and "ann" are one person), the reason that a refusal gives, that `Desk.apply` returns no subject that didn't change, the rest of the words (the tally, the reason that a correction gives, and the correction about control), and the rest of the command, including how it lays the words out. Long random nights, with varied districts and tie-breakers, are compared with a separate, slow model. A script runs 650 races and nearly a million counts through the command, which takes about a second.
 
 The desk trusts its feed for the time, and for who sent each decision. [NOTES.md](NOTES.md) has the choices that were made where the spec is silent.

@@ -19,8 +19,10 @@ pub fn about(desk: Desk, subject: Subject) -> Wording {
     :control => desk.chamber.control is :correction_owed(_)
   }
 
-  // While any of a race's polls are open, the permitted words name nobody.
-  claim if subject is :race(number) and not desk.races[number].polls.are_closed() {
+  // While a race has polls open, or is too early or under review, the permitted words name nobody.
+  claim if subject is :race(number)
+      and (not desk.races[number].polls.are_closed()
+        or desk.races[number].status is :too_early | :under_review(_)) {
     name = desk.ballots[number].name
     result.permitted == "{name} is too early to call."
       or result.permitted == "{name} is under review, and counts for no party."
@@ -32,6 +34,36 @@ pub fn about(desk: Desk, subject: Subject) -> Wording {
     nominee = ballot.nominees[winner]
     party = desk.chamber.parties[nominee.party]
     result.permitted == "We project that {nominee.name} ({party.name}) will win {ballot.name}."
+  }
+
+  // So do the words for a lean, which say that it isn't a projection, and for a correction.
+  claim if subject is :race(number) and desk.races[number].status is :leaning(leader) {
+    ballot = desk.ballots[number]
+    nominee = ballot.nominees[leader]
+    party = desk.chamber.parties[nominee.party]
+    result.permitted
+      == "{ballot.name} is leaning to {nominee.name} ({party.name}). That is not a projection."
+  }
+
+  claim if subject is :race(number) and desk.races[number].status is :under_review(some(owed)) {
+    ballot = desk.ballots[number]
+    nominee = ballot.nominees[owed.candidate]
+    party = desk.chamber.parties[nominee.party]
+    claimed = "{nominee.name} ({party.name}) would win {ballot.name}"
+    result.correction
+      == "Earlier we projected that {claimed}. We have withdrawn that projection, because {reason(owed.cause)}."
+  }
+
+  // The words only give control to a party while it's projected to have it.
+  claim if subject is :control {
+    name = desk.chamber_name
+    result.permitted == match desk.chamber.control {
+      :projected(:controlled_by(party)) =>
+        "We project that {desk.chamber.parties[party].name} will control {name}."
+      :projected(:no_control) => "We project that no party will control {name}."
+      :undecided => "It is too early to say who will control {name}."
+      :correction_owed(_) => "Control of {name} is under review."
+    }
   }
 
   match subject {

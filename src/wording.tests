@@ -1,4 +1,5 @@
 import ./samples { demo_setup, desk_before_close, feed, last_close }
+import ./events
 
 fn script(desk: Desk) -> List<Wording> { desk.subjects().map(subject => about(desk, subject)) }
 
@@ -50,6 +51,32 @@ test "a correction says what was projected, and why it's withdrawn" {
     permitted: "Control of the Senate is under review.",
     correction: "Earlier we projected that Harbor would control the Senate. We have withdrawn that projection, because a race that it relied on went under review.",
   }
+}
+
+test "the words name the right party, wherever the setup lists it" {
+  var demo = demo_setup()
+  demo.parties.swap(0, each(1, 2))
+  var desk = Desk.new(demo)
+  _ = feed(edit desk, last_close)
+  _ = feed(
+    edit desk,
+    `{"type":"count","race":"North","district":"Port","votes":{"Ames":8000,"Boyd":0},"uncounted":0}`,
+  )
+  expect about(desk, :race(0)).permitted.contains("leaning to Ames (Harbor)")
+  expect about(desk, :tally).permitted.contains("Leaning: Harbor 1.")
+
+  for analyst in ["Ann", "Ed"] {
+    _ = desk.apply(:sign_off(events.SignOff { race: "North", analyst, candidate: "Ames" }))
+  }
+
+  expect about(desk, :control).permitted == "We project that Harbor will control the Senate."
+  for seats in ["Harbor 3", "Meadow 1", "Independent 0"] {
+    expect about(desk, :tally).permitted.contains(seats)
+  }
+
+  _ = feed(edit desk, `{"type":"retract","race":"North","analyst":"Bo"}`)
+  expect (about(desk, :race(0)).correction else "").contains("that Ames (Harbor) would win North.")
+  expect (about(desk, :control).correction else "").contains("that Harbor would control")
 }
 
 test "a chamber that nobody can win" {
