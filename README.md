@@ -90,7 +90,7 @@ The proofs begin at a `Setup` or an `Event` that has already been read, and end 
 - Outside a review, a race leans or is projected as soon as it has all that's needed.
 - The totals hold each district's latest count and estimate exactly once.
 - A race under review counts for no party, and the seat categories add up to the chamber's size.
-- Unless its correction is owed, control is projected exactly when an outcome holds however the seats that aren't projected turn out. Two outcomes never do.
+- Unless its correction is owed, control is projected exactly when an outcome holds however the seats that aren't projected turn out, supposing that any party could win any of them. Two outcomes never do.
 
 **Proved of each call of `Desk.apply`,** by the names that the event uses ([src/effects.stet](src/effects.stet) has the terms):
 - An event is accepted exactly when its names are known and the feed's rules allow it. One that's refused changes nothing.
@@ -104,10 +104,10 @@ The proofs begin at a `Setup` or an `Event` that has already been read, and end 
 
 **Proved of the words:** a correction is given exactly while one is owed. A race's permitted words name no candidate while its polls are open, or while it's too early or under review. A lean, a projection and a race's correction each name the right candidate and their party, and only a projection is worded as one. The permitted words only give control to the party that's projected to have it.
 
-**Proved of the command:** after each event, it tries to write the words for whatever changed. If a write fails, it takes no more events.
+**Proved of the command:** an event that changes something is followed by a write, and once a write has failed it takes no more events.
 
 **Checked at run time,** as each value is read or made: votes aren't negative, `lead_points` and `counted` are from 0 to 100, a policy asks for at least one sign-off, and its `keep` asks for no more than its `project`.
 
-**Only tested:** reading the JSON, that a good setup is accepted, the setup's other checks (such as that "Ann" and "ann" are one person), the reason that a refusal gives, that `Desk.apply` returns no subject that didn't change, the rest of the words (the tally, the reason that a correction gives, and the correction about control), and the rest of the command, including how it lays the words out. Long random nights, with varied districts and tie-breakers, are compared with a separate, slow model. A script runs 650 races and nearly a million counts through the command, which takes about a second.
+**Only tested:** reading the JSON, that a good setup is accepted, the setup's other checks (such as that "Ann" and "ann" are one person), the reason that a refusal gives, that `Desk.apply` returns no subject that didn't change, the rest of the words (the tally, the reason that a correction gives, and the correction about control), and the rest of the command, including what each write holds. Long random nights, with varied districts and tie-breakers, are compared with a separate, slow model. A script runs 650 races and nearly a million counts through the command, which takes about a second.
 
 The desk trusts its feed for the time, and for who sent each decision. [NOTES.md](NOTES.md) has the choices that were made where the spec is silent.
