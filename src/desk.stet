@@ -136,8 +136,9 @@ pub fn Desk.apply(edit self, event: Event) -> List<Subject> fails Refusal {
 
   // An event is accepted exactly when it's valid.
   claim match event {
-    :clock(reading) =>
-      fails == (old @now is some(now) and reading.now < now and not reading.set_back)
+    :clock(reading) => fails
+      == ((old @now is some(now) and reading.now < now and not reading.set_back)
+        or (not reading.jump and any was in old @races { effects.closes_late(was, reading.now) }))
     :control_correction_aired => succeeds == (old @chamber.control is :correction_owed(_))
     else => fails or @ballots.any(ballot => event.is_about(ballot.name))
   }
@@ -181,6 +182,13 @@ pub fn Desk.apply(edit self, event: Event) -> List<Subject> fails Refusal {
   }
 
   claim if succeeds and event is :clock(reading) { @now == reading.now } else { @now == old @now }
+
+  // Without `jump`, no event closes a district's polls more than 12 hours after they were due to.
+  claim every was in old @races {
+    if @now is some(now) and effects.closes_late(was, now) {
+      event is :clock(reading) and reading.jump
+    }
+  }
 
   // Only an analyst's own events give or withdraw their sign-off.
   claim if succeeds {
@@ -307,6 +315,10 @@ fn Desk.resolve(self, event: Event) -> Action fails Refusal {
   match event {
     :clock(reading) => {
       if @now is some(now) and reading.now < now and not reading.set_back { fail :clock_went_back }
+      if not reading.jump and @races.any(race => race.polls.is_jump(reading.now)) {
+        fail :clock_jumped
+      }
+
       :set_clock(reading.now)
     }
     :polls_close(closing) => {

@@ -22,7 +22,7 @@ test "a projection moves the tally and control, and a retraction takes both back
 
 test "a clock that ran ahead can be set back, but only on purpose" {
   var desk = desk_before_close()
-  _ = feed(edit desk, `{"type":"clock","now":"9999-01-01T00:00:00Z"}`)
+  _ = feed(edit desk, `{"type":"clock","now":"9999-01-01T00:00:00Z","jump":true}`)
   expect feed(edit desk, last_close) fails Refusal.clock_went_back
   _ = feed(edit desk, `{"type":"clock","now":"2026-11-03T20:30:00-05:00","set_back":true}`)
   expect desk.races[0].status is :under_review(some(owed)) and owed.cause == :polls_open

@@ -23,6 +23,14 @@ pub spec fn is_valid(event: Event, ballot: Ballot, was: Race, roles: Map<Text, T
   }
 }
 
+// Whether this time is more than 12 hours past the closing time of a district whose polls were
+// open.
+pub spec fn closes_late(was: Race, now: Moment) -> Bool {
+  any due in was.polls.closes {
+    now - due > 12h and not (was.polls.now is some(before) and due <= before)
+  }
+}
+
 pub spec fn counts_follow(event: Event, ballot: Ballot, was: Race, race: Race) -> Bool {
   race.figures.counts.size == was.figures.counts.size
     and every district, count in race.figures.counts {

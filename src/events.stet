@@ -1,6 +1,7 @@
 // What can be fed to the desk, and why it may be refused. Events name things as the setup does.
 import json { Json }
 import ./figures { Votes }
+import ./polls
 import ./race
 
 // In JSON, the member "type" says which case an event is.
@@ -31,8 +32,9 @@ pub spec fn Event.is_about(self, race_name: Str) -> Bool {
   }
 }
 
-// Setting the clock back can withdraw projections, so it has to be asked for.
-pub data ClockReading { now: Moment, set_back: Bool = false }
+// Setting the clock back can withdraw projections, and a jump far past a closing time can make them
+// while people are still voting, so each has to be asked for.
+pub data ClockReading { now: Moment, set_back: Bool = false, jump: Bool = false }
 
 pub data ClosingTime { race: Text, district: Text, at: Moment }
 
@@ -51,6 +53,7 @@ pub type Refusal =
   | unknown_analyst(Text)
   | missing_candidate(Text)
   | clock_went_back
+  | clock_jumped
   | not_allowed(race.Refusal)
 
 pub Refusal is Shown {
@@ -62,6 +65,7 @@ pub Refusal is Shown {
       :unknown_analyst(name) => "{json.quote(name)} isn't on the roster"
       :missing_candidate(name) => "the count leaves out {json.quote(name)}"
       :clock_went_back => "the clock can't go back without set_back"
+      :clock_jumped => "the clock can't go more than {polls.jump_hours} hours past an open district's closing time without jump"
       :not_allowed(reason) => reason.message
     }
   }

@@ -95,6 +95,7 @@ fn ModelRace.settle(edit self, now: Int) {
 type Model {
   races: List<ModelRace> = List.filled(3, ModelRace {}),
   tie_breaker: Int? = none,
+  favorite: Int? = none,  // gets more votes in every count
   now: Int = 0,
   control: Text? = none,
   control_owed: Text? = none,
@@ -142,10 +143,12 @@ fn Model.step(edit self, edit rng: random.Rng) -> (Event, Bool) {
   edit model = @races[number]
   match rng.below(60) {
     0 | 1 => {
-      (now, set_back) = (rng.below(8), rng.below(3) == 0)
-      is_accepted = set_back or now >= @now
+      now = rng.below(8) + if rng.below(4) == 0 { 12 } else { 0 }
+      (set_back, jump) = (rng.below(3) == 0, rng.below(3) == 0)
+      is_far = @races.any(other => other.closes.any(close => close > @now and now > close + 12))
+      is_accepted = (set_back or now >= @now) and (jump or not is_far)
       if is_accepted { @now = now }
-      (:clock(events.ClockReading { now: hour(now), set_back }), is_accepted)
+      (:clock(events.ClockReading { now: hour(now), set_back, jump }), is_accepted)
     }
     2 => {
       model.closes[place] = 1 + rng.below(4)
@@ -153,6 +156,7 @@ fn Model.step(edit self, edit rng: random.Rng) -> (Event, Bool) {
     }
     3..=8 => {
       model.votes[place] = [10 * rng.below(6), 10 * rng.below(6)]
+      if @favorite is some(who) { model.votes[place][who] += 20 }
       uncounted: Votes? = if rng.below(2) == 0 { 0 } else { none }
       if uncounted is some(left) { model.uncounted[place] = left }
       var votes = Map<Text, Votes>()
@@ -278,7 +282,8 @@ test "with a party to break ties, a long night never leaves nobody in control" {
 }
 
 test "a long night reaches every outcome, and every cause of a correction" {
-  said = run_night(Model {}, 1, 30_000)
+  // Blue needs all three races, which an even night seldom gives it.
+  said = run_night(Model {}, 1, 30_000).union(run_night(Model { favorite: 1 }, 1, 10_000))
   for phrase in [
     "Red will control",
     "Blue will control",

@@ -1,6 +1,9 @@
 // When a race's polls close, and whether they all have.
 import ./figures { District }
 
+// A clock that closes a district's polls any longer than this after they were due to is a jump.
+pub const jump_hours = 12
+
 pub type ClosingTimes = List<Moment> where it.size > 0
 
 pub type Polls {
@@ -20,6 +23,14 @@ pub fn Polls.are_closed(self) -> Bool {
   claim result == (@now is some(now) and every close in @closes { close <= now })
 
   @now is some(now) and now >= @last_close
+}
+
+pub fn Polls.is_jump(self, reading: Moment) -> Bool {
+  overdue = reading - 1h * jump_hours
+  now = @now else return @closes.any(close => close < overdue)
+
+  // An ordinary tick is too short to be one, so it needn't look at the districts.
+  now < overdue and not @are_closed() and @closes.any(close => now < close < overdue)
 }
 
 pub fn Polls.set_clock(edit self, now: Moment) { @now = now }

@@ -17,3 +17,16 @@ test "a district's hours can be extended, and cut back again" {
   polls.reschedule(0, hour(20))
   expect polls.are_closed()
 }
+
+test "a jump is measured from the first of the open districts to close" {
+  var polls = Polls.new([hour(20), hour(21), hour(19)])
+  for due in 19..=21 {
+    expect not polls.is_jump(hour(due + 12))
+    expect polls.is_jump(hour(due + 12) + 1us)
+    polls.set_clock(hour(due) - 1us)
+    expect polls.is_jump(hour(due + 12) + 1us)
+    polls.set_clock(hour(due))
+  }
+
+  expect not polls.is_jump(hour(9999))
+}

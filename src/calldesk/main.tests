@@ -36,6 +36,7 @@ table BadLine  | text: Str                             | reason: Str {
   no_estimate  | `{"type":"estimate","race":"North","district":"Port"}` | `"uncounted": is needed`
   below_zero   | `{"type":"estimate","race":"North","district":"Port","uncounted":-1}` | `"uncounted": must be at least 0`
   no_offset    | `{"type":"clock","now":"2026-11-03T21:00:00"}` | `"now": must be a date and time, such as 2026-01-02T03:04:05Z`
+  wrong_year   | `{"type":"clock","now":"2027-11-03T20:05:00-05:00"}` | "the clock can't go more than 12 hours past an open district's closing time without jump"
 }
 
 test "a bad line is reported, and the feed goes on without it" with scenarios {
