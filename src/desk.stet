@@ -183,6 +183,13 @@ pub fn Desk.apply(edit self, event: Event) -> List<Subject> fails Refusal {
 
   claim if succeeds and event is :clock(reading) { @now == reading.now } else { @now == old @now }
 
+  // Without `earlier`, no event brings a closing time forward.
+  claim every number, was in old @races {
+    if any district, due in was.polls.closes { @races[number].polls.closes[district] < due } {
+      event is :polls_close(closing) and closing.earlier
+    }
+  }
+
   // Without `jump`, no event closes a district's polls more than 12 hours after they were due to.
   claim every was in old @races {
     if @now is some(now) and effects.closes_late(was, now) {
@@ -323,7 +330,10 @@ fn Desk.resolve(self, event: Event) -> Action fails Refusal {
     }
     :polls_close(closing) => {
       number = @race_number(closing.race)
-      :update(number, :polls_close(@ballots[number].district(closing.district), closing.at))
+      district = @ballots[number].district(closing.district)
+      due = @races[number].polls.closes[district]
+      if closing.at < due and not closing.earlier { fail :closes_earlier }
+      :update(number, :polls_close(district, closing.at))
     }
     :count(count) => {
       number = @race_number(count.race)

@@ -9,7 +9,8 @@ import ./race { Race, Ruling }
 // Whether an event that names this race has to be accepted.
 pub spec fn is_valid(event: Event, ballot: Ballot, was: Race, roles: Map<Text, Text>) -> Bool {
   match event {
-    :polls_close(sent) => ballot.districts.has(sent.district)
+    :polls_close(sent) => ballot.districts.get(sent.district) is some(district)
+      and (sent.earlier or sent.at >= was.polls.closes[district])
     :count(sent) => ballot.districts.has(sent.district) and ballot.is_listed_in(sent.votes)
     :estimate(sent) => ballot.districts.has(sent.district)
     :sign_off(sent) => roles.has(sent.analyst) and any candidate, nominee in ballot.nominees {

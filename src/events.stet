@@ -36,7 +36,8 @@ pub spec fn Event.is_about(self, race_name: Str) -> Bool {
 // while people are still voting, so each has to be asked for.
 pub data ClockReading { now: Moment, set_back: Bool = false, jump: Bool = false }
 
-pub data ClosingTime { race: Text, district: Text, at: Moment }
+// Bringing a closing time forward can close the polls at once, so it has to be asked for.
+pub data ClosingTime { race: Text, district: Text, at: Moment, earlier: Bool = false }
 
 // `votes` is the district's whole count so far, by candidate. `uncounted` replaces its estimate.
 pub data Count { race: Text, district: Text, votes: Map<Text, Votes>, uncounted: Votes? = none }
@@ -54,6 +55,7 @@ pub type Refusal =
   | missing_candidate(Text)
   | clock_went_back
   | clock_jumped
+  | closes_earlier
   | not_allowed(race.Refusal)
 
 pub Refusal is Shown {
@@ -66,6 +68,7 @@ pub Refusal is Shown {
       :missing_candidate(name) => "the count leaves out {json.quote(name)}"
       :clock_went_back => "the clock can't go back without set_back"
       :clock_jumped => "the clock can't go more than {polls.jump_hours} hours past an open district's closing time without jump"
+      :closes_earlier => `a closing time can't be brought forward without "earlier": true`
       :not_allowed(reason) => reason.message
     }
   }

@@ -151,8 +151,10 @@ fn Model.step(edit self, edit rng: random.Rng) -> (Event, Bool) {
       (:clock(events.ClockReading { now: hour(now), set_back, jump }), is_accepted)
     }
     2 => {
-      model.closes[place] = 1 + rng.below(4)
-      (:polls_close(events.ClosingTime { race, district, at: hour(model.closes[place]) }), true)
+      (close, earlier) = (1 + rng.below(4), rng.below(2) == 0)
+      is_accepted = earlier or close >= model.closes[place]
+      if is_accepted { model.closes[place] = close }
+      (:polls_close(events.ClosingTime { race, district, at: hour(close), earlier }), is_accepted)
     }
     3..=8 => {
       model.votes[place] = [10 * rng.below(6), 10 * rng.below(6)]

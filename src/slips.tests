@@ -48,3 +48,26 @@ test "jump doesn't set the clock back, and polls that reopen need it again" {
   set_clock(edit desk, "2026-11-03T20:05:00", `,"jump":true,"set_back":true`)
   expect set_clock(edit desk, "2027-11-03T20:05:00") fails Refusal.clock_jumped
 }
+
+fn move_hills(edit desk: Desk, at: Str, flags: Str = "") {
+  line = `{"type":"polls_close","race":"North","district":"Hills","at":"AT"FLAGS}`
+  _ = feed(edit desk, line.replace("AT", at).replace("FLAGS", flags))
+}
+
+test "a closing time is only brought forward on purpose" {
+  var desk = desk_before_close()
+  flags = each("", `,"earlier":false`)
+  expect move_hills(edit desk, "2026-11-03T22:00:00Z", flags) fails Refusal.closes_earlier
+  move_hills(edit desk, "2026-11-04T02:00:00Z", flags)  // the instant that it already has
+  expect desk.races[0].status == :too_early
+  move_hills(edit desk, "2026-11-03T20:00:00-05:00", `,"earlier":true`)
+  expect desk.races[0].status == :projected(0)
+}
+
+test "an extension needs no flag, and both refusals then go by the new time" {
+  var desk = desk_before_close()
+  move_hills(edit desk, "2026-11-03T22:00:00-05:00", each("", `,"earlier":true`))
+  expect move_hills(edit desk, "2026-11-03T21:59:59-05:00") fails Refusal.closes_earlier
+  expect set_clock(edit desk, "2026-11-04T10:00:01") fails Refusal.clock_jumped
+  set_clock(edit desk, "2026-11-04T10:00:00")
+}

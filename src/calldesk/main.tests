@@ -37,6 +37,7 @@ table BadLine  | text: Str                             | reason: Str {
   below_zero   | `{"type":"estimate","race":"North","district":"Port","uncounted":-1}` | `"uncounted": must be at least 0`
   no_offset    | `{"type":"clock","now":"2026-11-03T21:00:00"}` | `"now": must be a date and time, such as 2026-01-02T03:04:05Z`
   wrong_year   | `{"type":"clock","now":"2027-11-03T20:05:00-05:00"}` | "the clock can't go more than 12 hours past an open district's closing time without jump"
+  wrong_zone   | `{"type":"polls_close","race":"North","district":"Hills","at":"2026-11-03T22:00:00Z"}` | `a closing time can't be brought forward without "earlier": true`
 }
 
 test "a bad line is reported, and the feed goes on without it" with scenarios {
