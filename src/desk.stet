@@ -72,6 +72,7 @@ spec fn starts_as(race: Race, given: RaceSetup, team_policy: Policy) -> Bool {
     and race.polls.closes == given.districts.map(district => district.polls_close)
     and race.figures.totals.size == given.candidates.size
     and every total in race.figures.totals { total == 0 }
+    and every baseline in race.figures.baselines { baseline == 0 }
     and race.sign_offs.is_empty()
     and race.status is :too_early
 }
@@ -172,6 +173,12 @@ pub fn Desk.apply(edit self, event: Event) -> List<Subject> fails Refusal {
   claim if succeeds {
     every number, was in old @races {
       effects.estimates_follow(event, @ballots[number], was, @races[number])
+    }
+  }
+
+  claim if succeeds {
+    every number, was in old @races {
+      effects.baselines_follow(event, @ballots[number], was, @races[number])
     }
   }
 

@@ -58,6 +58,21 @@ pub spec fn estimates_follow(event: Event, ballot: Ballot, was: Race, race: Race
     }
 }
 
+// An estimate belongs to the count that stood when it was given, or to the one that it came with.
+pub spec fn baselines_follow(event: Event, ballot: Ballot, was: Race, race: Race) -> Bool {
+  race.figures.baselines.size == was.figures.baselines.size
+    and every district, baseline in race.figures.baselines {
+      baseline == match event {
+        :estimate(sent) if is_named(ballot, district, sent.race, sent.district) =>
+          was.figures.counts[district].sum()
+        :count(sent)
+          if is_named(ballot, district, sent.race, sent.district) and sent.uncounted is not none =>
+            race.figures.counts[district].sum()
+        else => was.figures.baselines[district]
+      }
+    }
+}
+
 pub spec fn closes_follow(event: Event, ballot: Ballot, was: Race, race: Race) -> Bool {
   race.polls.closes.size == was.polls.closes.size and every district, close in race.polls.closes {
     if event is :polls_close(sent) and is_named(ballot, district, sent.race, sent.district) {

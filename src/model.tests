@@ -48,6 +48,7 @@ fn new_desk(model: Model) -> Desk {
 type ModelRace {
   votes: List<List<Int>> = [[0, 0], [0, 0]],
   uncounted: List<Int> = [40, 40],
+  votes_at_estimate: List<List<Int>> = [[], []],
   closes: List<Int> = [2, 1],
   signed: List<(Text, Int)> = [],
   winner: Int? = none,
@@ -55,12 +56,20 @@ type ModelRace {
   owed: Int? = none,
 }
 
-fn ModelRace.lead(self, who: Int) -> Int { @votes.sum(count => count[who] - count[1 - who]) }
-fn ModelRace.can_keep(self, who: Int) -> Bool { @lead(who) * 2 > @uncounted.sum() }
-
-fn ModelRace.can_project(self, who: Int) -> Bool {
-  @lead(who) >= 20 and @lead(who) > @uncounted.sum()
+fn ModelRace.left(self) -> Int {
+  falls = [0, 1].map(place => @votes_at_estimate[place].sum() - @votes[place].sum())
+  @uncounted.sum() + falls.filter(fall => fall > 0).sum()
 }
+
+fn ModelRace.estimate(edit self, place: Int, left: Int) {
+  @uncounted[place] = left
+  @votes_at_estimate[place] = @votes[place]
+}
+
+fn ModelRace.lead(self, who: Int) -> Int { @votes.sum(count => count[who] - count[1 - who]) }
+fn ModelRace.can_keep(self, who: Int) -> Bool { @lead(who) * 2 > @left() }
+
+fn ModelRace.can_project(self, who: Int) -> Bool { @lead(who) >= 20 and @lead(who) > @left() }
 
 fn ModelRace.is_closed(self, now: Int) -> Bool { @closes.all(close => close <= now) }
 fn ModelRace.has_signed(self, name: Str) -> Bool { @signed.any(given => given.0 == name) }
@@ -71,7 +80,7 @@ fn ModelRace.is_approved(self, who: Int) -> Bool {
 
 fn ModelRace.leans_to(self, who: Int, now: Int) -> Bool {
   counted = @votes.sum(count => count.sum())
-  @is_closed(now) and @lead(who) > 0 and @lead(who) * 10 >= counted and counted >= @uncounted.sum()
+  @is_closed(now) and @lead(who) > 0 and @lead(who) * 10 >= counted and counted >= @left()
 }
 
 fn ModelRace.start_review(edit self) {
@@ -160,13 +169,13 @@ fn Model.step(edit self, edit rng: random.Rng) -> (Event, Bool) {
       model.votes[place] = [10 * rng.below(6), 10 * rng.below(6)]
       if @favorite is some(who) { model.votes[place][who] += 20 }
       uncounted: Votes? = if rng.below(2) == 0 { 0 } else { none }
-      if uncounted is some(left) { model.uncounted[place] = left }
+      if uncounted is some(left) { model.estimate(place, left) }
       var votes = Map<Text, Votes>()
       for who in reverse 0..2 { votes["{who}"] = model.votes[place][who] }
       (:count(events.Count { race, district, votes, uncounted }), true)
     }
     9 | 10 => {
-      model.uncounted[place] = 10 * rng.below(3)
+      model.estimate(place, 10 * rng.below(3))
       (:estimate(events.Estimate { race, district, uncounted: model.uncounted[place] }), true)
     }
     11 => {
@@ -251,6 +260,7 @@ fn run_night(take start: Model, seed: u64, steps: Int) -> Set<Text> {
     }
 
     expect is_accepted == should_be_accepted
+    for number, race in desk.races { expect race.figures.uncounted == model.races[number].left() }
 
     expected = model.script()
     for at, subject in desk.subjects() {

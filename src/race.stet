@@ -224,6 +224,14 @@ internal fn Race.apply(edit self, update: Update) fails Refusal {
       or (update is :estimate(named, _) | :count(named, _, some(_)) and named == district)
   }
 
+  claim every district, baseline in @figures.baselines {
+    if update is :estimate(named, _) | :count(named, _, some(_)) and named == district {
+      baseline == @figures.counts[district].sum()
+    } else {
+      baseline == (old @figures.baselines)[district]
+    }
+  }
+
   claim every district, close in @polls.closes {
     close
       == if update is :polls_close(named, moved) and named == district {

@@ -1,7 +1,9 @@
 // One slip in the feed mustn't call a race. Each test starts from the demo's setup.
 import ./desk { Desk }
-import ./events { Refusal }
-import ./samples { demo_setup, desk_before_close, feed }
+import ./events { Count, Estimate, Refusal, SignOff }
+import ./figures { Votes }
+import ./samples { demo_setup, desk_before_close, feed, last_close }
+import ./wording
 
 // Times are at -05:00. `flags` is more JSON members, each after a comma.
 fn set_clock(edit desk: Desk, now: Str, flags: Str = "") {
@@ -70,4 +72,75 @@ test "an extension needs no flag, and both refusals then go by the new time" {
   expect move_hills(edit desk, "2026-11-03T21:59:59-05:00") fails Refusal.closes_earlier
   expect set_clock(edit desk, "2026-11-04T10:00:01") fails Refusal.clock_jumped
   set_clock(edit desk, "2026-11-04T10:00:00")
+}
+
+fn desk_after_close() -> Desk {
+  var desk = Desk.new(demo_setup())
+  _ = feed(edit desk, last_close)
+  desk
+}
+
+// Returns how many of South's votes are then uncounted.
+fn count_valley(
+  edit desk: Desk,
+  cruz: Votes,
+  diaz: Votes,
+  eng: Votes,
+  uncounted: Votes? = none,
+) -> i128 {
+  votes = Map<Text, Votes>.of_pairs([("Cruz", cruz), ("Diaz", diaz), ("Eng", eng)])
+  _ = desk.apply(:count(Count { race: "South", district: "Valley", votes, uncounted }))
+  desk.races[1].figures.uncounted
+}
+
+fn sign_off(edit desk: Desk, analyst: Str, race: Str, candidate: Str) {
+  _ = desk.apply(:sign_off(SignOff { race, analyst, candidate }))
+}
+
+test "the votes that a count loses are uncounted until they come back" {
+  var desk = desk_after_close()
+  expect count_valley(edit desk, 5000, 6000, 1000, uncounted: 0) == 0
+  expect desk.races[1].status == :leaning(1)
+
+  expect count_valley(edit desk, 8, 2, 0) == 11_990
+  expect desk.races[1].status == :too_early
+  expect sign_off(edit desk, "Ann", "South", "Cruz") fails Refusal.not_allowed(:margin_not_met)
+  expect count_valley(edit desk, 8, 2, 0) == 11_990
+
+  expect count_valley(edit desk, 5000, 6000, 1000) == 0
+  expect desk.races[1].status == :leaning(1)
+}
+
+test "a shortfall counts against keeping a projection" {
+  var desk = desk_after_close()
+  expect count_valley(edit desk, 5000, 6000, 1000, uncounted: 0) == 0
+  for analyst in ["Ann", "Ed"] { sign_off(edit desk, analyst, "South", "Diaz") }
+  expect desk.races[1].status == :projected(1)
+
+  expect count_valley(edit desk, 4000, 5000, 1001) == 1999
+  expect desk.races[1].status == :projected(1)
+  expect count_valley(edit desk, 4000, 5000, 1000) == 2000
+  expect wording.about(desk, :race(1)) == wording.Wording {
+    permitted: "South is under review, and counts for no party.",
+    correction: "Earlier we projected that Diaz (Meadow) would win South. We have withdrawn that projection, because the vote figures changed.",
+  }
+}
+
+test "a shortfall is from the count at the last estimate, and not from the highest" {
+  var desk = desk_after_close()
+  expect count_valley(edit desk, 2500, 3200, 300, uncounted: 6000) == 6000
+  expect count_valley(edit desk, 2500, 32_000, 300) == 6000
+  expect count_valley(edit desk, 2500, 3200, 300) == 6000
+  expect count_valley(edit desk, 8, 2, 0) == 11_990
+
+  _ = desk.apply(:estimate(Estimate { race: "South", district: "Valley", uncounted: 0 }))
+  expect desk.races[1].figures.uncounted == 0 and desk.races[1].status == :leaning(0)
+  expect count_valley(edit desk, 6, 2, 0) == 2
+}
+
+test "a lower count that brings its own estimate is believed, even if that's the same figure" {
+  var desk = desk_after_close()
+  expect count_valley(edit desk, 5000, 6000, 1000, uncounted: 0) == 0
+  expect count_valley(edit desk, 8, 2, 0, uncounted: 0) == 0
+  expect desk.races[1].status == :leaning(0)
 }
