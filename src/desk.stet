@@ -50,6 +50,11 @@ pub type Desk {
     every analyst, given in race.sign_offs { @roles.get(analyst) == given.role }
   }
 
+  // No sign-off counts for nothing.
+  claim every race in @races {
+    every _, given in race.sign_offs { race.policy.sign_offs.has(given.role) }
+  }
+
 spec fn fits(race: Race, ballot: Ballot) -> Bool {
   race.figures.totals.size == ballot.nominees.size
     and race.figures.counts.size == ballot.districts.size
@@ -359,6 +364,10 @@ fn Desk.resolve(self, event: Event) -> Action fails Refusal {
       given = SignOff {
         role: @role(signed.analyst),
         candidate: @ballots[number].candidate(signed.candidate),
+      }
+
+      if not @races[number].policy.sign_offs.has(given.role) {
+        fail :role_not_asked_for(given.role)
       }
 
       :update(number, :sign_off(signed.analyst, given))

@@ -13,9 +13,11 @@ pub spec fn is_valid(event: Event, ballot: Ballot, was: Race, roles: Map<Text, T
       and (sent.earlier or sent.at >= was.polls.closes[district])
     :count(sent) => ballot.districts.has(sent.district) and ballot.is_listed_in(sent.votes)
     :estimate(sent) => ballot.districts.has(sent.district)
-    :sign_off(sent) => roles.has(sent.analyst) and any candidate, nominee in ballot.nominees {
-      nominee.name == sent.candidate and was.takes_sign_off(sent.analyst, candidate)
-    }
+    :sign_off(sent) => roles.get(sent.analyst) is some(role)
+      and was.policy.sign_offs.has(role)
+      and any candidate, nominee in ballot.nominees {
+        nominee.name == sent.candidate and was.takes_sign_off(sent.analyst, candidate)
+      }
     :withdraw_sign_off(sent) => was.sign_offs.has(sent.analyst)
     :retract(sent) => roles.has(sent.analyst) and was.status is not :under_review(_)
     :end_review(sent) => roles.has(sent.analyst) and was.status is :under_review(none)

@@ -56,6 +56,7 @@ pub type Refusal =
   | clock_went_back
   | clock_jumped
   | closes_earlier
+  | role_not_asked_for(Text)
   | not_allowed(race.Refusal)
 
 pub Refusal is Shown {
@@ -69,6 +70,7 @@ pub Refusal is Shown {
       :clock_went_back => "the clock can't go back without set_back"
       :clock_jumped => "the clock can't go more than {polls.jump_hours} hours past an open district's closing time without jump"
       :closes_earlier => `a closing time can't be brought forward without "earlier": true`
+      :role_not_asked_for(role) => "that race's policy doesn't ask for the role {json.quote(role)}"
       :not_allowed(reason) => reason.message
     }
   }

@@ -1,7 +1,8 @@
 // One slip in the feed mustn't call a race. Each test starts from the demo's setup.
 import ./desk { Desk }
-import ./events { Count, Estimate, Refusal, SignOff }
+import ./events { Count, Decision, Estimate, Refusal, SignOff }
 import ./figures { Votes }
+import ./policy { Policy }
 import ./samples { demo_setup, desk_before_close, feed, last_close }
 import ./wording
 
@@ -143,4 +144,26 @@ test "a lower count that brings its own estimate is believed, even if that's the
   expect count_valley(edit desk, 5000, 6000, 1000, uncounted: 0) == 0
   expect count_valley(edit desk, 8, 2, 0, uncounted: 0) == 0
   expect desk.races[1].status == :leaning(0)
+}
+
+test "a sign-off needs a role that its own race asks for, but a review doesn't" {
+  var demo = demo_setup()
+  demo.analysts[1].role = "analist"
+  demo.races[1].policy = Policy { ..demo.policy, sign_offs: Map.of_pairs([("analist", 1)]) }
+  var desk = Desk.new(demo)
+  set_clock(edit desk, "2026-11-03T20:00:00")
+  _ = feed(
+    edit desk,
+    `{"type":"count","race":"North","district":"Port","votes":{"Ames":8000,"Boyd":2000},"uncounted":0}`,
+  )
+
+  expect sign_off(edit desk, "Bo", "North", "Ames") fails Refusal.role_not_asked_for("analist")
+  _ = desk.apply(:retract(Decision { race: "North", analyst: "Bo" }))
+  expect sign_off(edit desk, "Bo", "North", "Boyd") fails Refusal.role_not_asked_for("analist")
+  _ = desk.apply(:end_review(Decision { race: "North", analyst: "Bo" }))
+
+  expect count_valley(edit desk, 5000, 6000, 1000, uncounted: 0) == 0
+  expect sign_off(edit desk, "Ann", "South", "Diaz") fails Refusal.role_not_asked_for("analyst")
+  sign_off(edit desk, "Bo", "South", "Diaz")
+  expect desk.races[1].status == :projected(1)
 }

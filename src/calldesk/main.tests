@@ -51,6 +51,19 @@ test "a bad line is reported, and the feed goes on without it" with scenarios {
   })
 }
 
+test "a sign-off under a misspelled role is reported, with the role" with scenarios {
+  with_tool(() => {
+    write_file(
+      "setup",
+      demo_setup_json.replace(`"Bo", "role": "analyst"`, `"Bo", "role": "analist"`),
+    )
+    run = run_command("setup night")
+    expect run.exit_code == 1
+    expect run.stderr
+      == "calldesk: line 12 is refused: that race's policy doesn't ask for the role \"analist\"\n"
+  })
+}
+
 test "a correction that wasn't aired is still owed at the end" with scenarios {
   with_tool(() => {
     output = run_command("setup", input: night.lines()[..7].join("\n")).stdout
