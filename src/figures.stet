@@ -18,6 +18,10 @@ pub type Figures {
   claim @counts.size == @estimates.size and @counts.size == @baselines.size
   claim every count in @counts { count.size == @totals.size }
 
+  // These keep the sum of the shortfalls from overflowing.
+  claim @counts.size * @totals.size <= Int.max_value()
+  claim every baseline in @baselines { 0 <= baseline <= @totals.size * Int.max_value() }
+
   // The totals hold each district's latest figures exactly once.
   claim every candidate in 0..@totals.size { @totals[candidate] == votes_for(candidate, @counts) }
   claim @uncounted == range_list(0, @counts.size).sum(district => @left_in(district))
@@ -36,6 +40,7 @@ spec fn votes_for(candidate: Int, counts: [List<Votes>]) -> Int {
 
 // Starts with nothing counted, and the votes that each district is expected to cast.
 pub fn Figures.new(candidates: Size, expected: [Votes]) -> Figures {
+  require expected.size * candidates <= Int.max_value()  // No memory could hold more counts.
   claim result.estimates == expected and result.totals.size == candidates
   claim every total in result.totals { total == 0 }
   claim every baseline in result.baselines { baseline == 0 }
@@ -65,7 +70,19 @@ pub fn Figures.uncounted_in(self, district: District) -> i128 {
 
 fn shortfall(count: [Votes], baseline: i128) -> i128 { max(baseline - total_of(count), 0) }
 
-fn total_of(count: [Votes]) -> i128 { count.sum(votes => i128(votes)) }
+fn total_of(count: [Votes]) -> i128 {
+  claim result == count.sum() and 0 <= result <= count.size * Int.max_value()
+
+  proof sum_bounds(count, votes => votes, 0, Int.max_value())
+  count.sum(votes => i128(votes))
+}
+
+proof fn uncounted_has_room(figures: Figures) {
+  claim 0 <= figures.uncounted <= (Int.max_value() + figures.counts.size) * Int.max_value()
+
+  most = (figures.totals.size + 1) * Int.max_value()
+  sum_bounds(range_list(0, figures.counts.size), district => figures.left_in(district), 0, most)
+}
 
 pub fn Figures.replace_count(edit self, district: District, count: [Votes]) {
   require district < @counts.size and count.size == @totals.size
@@ -81,6 +98,7 @@ pub fn Figures.replace_count(edit self, district: District, count: [Votes]) {
     sum_bounds(@counts, row => row.get(candidate) else 0, 0, Int.max_value())
   }
 
+  proof uncounted_has_room(self)
   previous = replace(edit @counts[district], copy count)
   @uncounted += shortfall(count, @baselines[district]) - shortfall(previous, @baselines[district])
   for candidate, votes in count { @totals[candidate] += i128(votes) - previous[candidate] }
@@ -98,6 +116,7 @@ pub fn Figures.replace_estimate(edit self, district: District, uncounted: Votes)
 
   claim @counts == old @counts and @totals == old @totals
 
+  proof uncounted_has_room(self)
   previous = @uncounted_in(district)
   @uncounted += i128(uncounted) - previous
   @estimates[district] = uncounted
