@@ -45,6 +45,8 @@ pub fn Margin.met_by(self, figures: Figures) -> Candidate? {
     if rival != leader and not @is_enough(lead, counted, figures.uncounted) { return none }
   }
 
+  // Without this step, the first claim takes a long search.
+  prove meets(figures, self, leader)
   leader
 }
 
