@@ -39,20 +39,30 @@ Each line is a JSON object, as in [demo/night.jsonl](demo/night.jsonl). Times ar
 
 | `type` | Other members | What it does |
 |-|-|-|
-| `clock` | `now`, optional `set_back` | Sets the time. Only this does, and all polls are open until the first one. Going back needs `"set_back": true` |
-| `polls_close` | `race`, `district`, `at` | Moves a closing time, as when a court extends voting |
+| `clock` | `now`, optional `set_back` and `jump` | Sets the time. Only this does, and all polls are open until the first one. Going back needs `"set_back": true`. Going more than 12 hours past the closing time of any district that's still open needs `"jump": true`, even for the first clock. Neither stands in for the other |
+| `polls_close` | `race`, `district`, `at`, optional `earlier` | Moves a closing time, as when a court extends voting. Bringing it forward needs `"earlier": true` |
 | `count` | `race`, `district`, `votes`, optional `uncounted` | Replaces the district's count. `votes` has to list every candidate |
 | `estimate` | `race`, `district`, `uncounted` | Replaces the district's estimate. A count without `uncounted` leaves it as it was |
-| `sign_off` | `race`, `analyst`, `candidate` | Approves a projection. It's refused unless the candidate meets `project`, and lapses if they fall below `keep` |
+| `sign_off` | `race`, `analyst`, `candidate` | Approves a projection. It's refused unless the race's policy asks for the analyst's role and the candidate meets `project`, and lapses if the candidate falls below `keep` |
 | `withdraw_sign_off` | `race`, `analyst` | Takes that analyst's sign-off back |
 | `retract` | `race`, `analyst` | Puts the race under review, whether or not it was projected |
 | `correction_aired` | `race` | Says that the race's correction has been read on air |
 | `end_review` | `race`, `analyst` | Ends the review, once no correction is owed |
 | `control_correction_aired` | | Says that the correction about control has been read |
 
+A flag does no harm where it isn't needed, and `false` is the same as leaving it out.
+
+An estimate belongs to the count that stood when it was given: the one on the same line if it came with one, and no votes for `expected_votes`. While the district's count totals fewer votes than that one, the **shortfall** is uncounted too, on top of the estimate, for every margin. A higher count never uses up the estimate.
+
 A race is **too early** until its last polls close. After that it's **leaning** while someone meets `lean`, and **projected** once someone meets `project` and has the sign-offs. It goes **under review** if it's retracted, or if a projection loses `keep`, its sign-offs or its closed polls. That clears the sign-offs, and a withdrawn projection owes a correction.
 
 Control is projected when a party's holdovers and projected seats are a majority, or when no party can reach one. If that stops being so, a correction is owed, and control isn't projected again until it has been aired.
+
+### Slips that are still believed
+
+- A clock that's wrong by less than the 12-hour rule catches. Districts that have closed don't matter to that rule, so once they all have, any later time is believed.
+- A wrong count that brings its own estimate.
+- A count that's too high, or that falls no lower than it was at the last estimate. So send an estimate with its count or after it. One that's sent before it belongs to the previous count.
 
 ## The library
 
@@ -73,7 +83,7 @@ fn main() {
 }
 ```
 
-`desk.subjects()` lists everything that has wording. For graphics, read `desk.races`, `desk.chamber.tally()` and `desk.chamber.control`.
+`desk.subjects()` lists everything that has wording. For graphics, read `desk.races`, `desk.chamber.tally()` and `desk.chamber.control`. A race's `figures.uncounted` and `figures.uncounted_in(district)` include shortfalls, and `figures.estimates` has the estimates as they were given. `ClockReading` and `ClosingTime` have the same flags as the feed.
 
 ## What's proved, and what's tested
 
@@ -85,17 +95,19 @@ The proofs begin at a `Setup` or an `Event` that has already been read, and end 
 
 **Proved of a desk, after any events:**
 - No race is leaning or projected before its last polls close, by the desk's clock.
-- A projected race has the required sign-offs for its winner, from separate names on the roster, in their own roles.
+- A projected race has the required sign-offs for its winner, from separate names on the roster, in their own roles. Every sign-off is in a role that its race asks for.
 - A leaning race meets `lean`, and a projected one meets `keep`. Nobody who is tied or behind meets a margin.
 - Outside a review, a race leans or is projected as soon as it has all that's needed.
-- The totals hold each district's latest count and estimate exactly once.
+- The totals hold each district's latest count, estimate and shortfall exactly once.
+- Until a district gets a new estimate, its counted and uncounted votes never add up to less than they did when the last one was given, and its uncounted votes are never fewer than that estimate.
 - A race under review counts for no party, and the seat categories add up to the chamber's size.
 - Unless its correction is owed, control is projected exactly when an outcome holds however the seats that aren't projected turn out, supposing that any party could win any of them. Two outcomes never do.
 
 **Proved of each call of `Desk.apply`,** by the names that the event uses ([src/effects.stet](src/effects.stet) has the terms):
 - An event is accepted exactly when its names are known and the feed's rules allow it. One that's refused changes nothing.
+- No event brings a closing time forward without `earlier`, or takes the clock more than 12 hours past an open district's closing time without `jump`.
 - Apart from the clock, an event leaves every race that it doesn't name as it was. No event changes the parties, the roster or a policy.
-- A count, an estimate or a closing time replaces that district's previous one, and nothing else changes them. Each candidate gets the votes that were sent under their name.
+- A count, an estimate or a closing time replaces that district's previous one, and nothing else changes them. Each candidate gets the votes that were sent under their name, and each estimate belongs to the count that stood when it was given.
 - A sign-off only comes from an event with that analyst, race and candidate. It stands until they withdraw it, the candidate falls below `keep` or the race goes under review, and then it's gone.
 - A new projection meets `project`. A race only goes under review if it's retracted or its projection loses what it needs, and only that race's `end_review` brings it out.
 - A projection, of a race or of control, either stands or becomes a correction, which stays owed until an event says that this very correction was aired. A race's correction records who was projected, and the true cause.
