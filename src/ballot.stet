@@ -87,6 +87,7 @@ pub fn Ballot.seat(self, status: Status) -> Seat {
 
   match status {
     :too_early => :too_early
+    :too_close => :too_close
     :leaning(candidate) => :leaning(@nominees[candidate].party)
     :projected(candidate) => :projected(@nominees[candidate].party)
     :under_review(_) => :under_review

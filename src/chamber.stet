@@ -13,11 +13,17 @@ pub data Party {
 
 pub Party is Json
 
-// How a race counts in the tally. One that's under review has no party to count for.
-pub type Seat = too_early | leaning(PartyNumber) | projected(PartyNumber) | under_review
+// How a race counts in the tally. One that's too close or under review has no party to count for.
+pub type Seat = too_early | too_close | leaning(PartyNumber) | projected(PartyNumber) | under_review
 
 pub data PartySeats { holdovers: Size, projected: Size, leaning: Size }
-pub data Tally { parties: List<PartySeats>, too_early: Size, under_review: Size }
+
+pub data Tally {
+  parties: List<PartySeats>,
+  too_early: Size,
+  too_close: Size = 0,
+  under_review: Size,
+}
 
 pub type Outcome = controlled_by(PartyNumber) | no_control
 
@@ -124,6 +130,7 @@ pub fn Chamber.correction_aired(edit self) -> Bool {
 pub fn Chamber.tally(self) -> Tally {
   claim result.parties.sum(row => row.holdovers + row.projected + row.leaning)
       + result.too_early
+      + result.too_close
       + result.under_review
     == @size
   claim result.parties.size == @parties.size
@@ -134,26 +141,29 @@ pub fn Chamber.tally(self) -> Tally {
   }
 
   claim result.too_early == @seats.count(seat => seat is :too_early)
+  claim result.too_close == @seats.count(seat => seat is :too_close)
   claim result.under_review == @seats.count(seat => seat is :under_review)
 
   var parties =
     @parties.map(party => PartySeats { holdovers: party.holdovers, projected: 0, leaning: 0 })
-  var too_early: Size = 0, under_review: Size = 0
+  var too_early: Size = 0, too_close: Size = 0, under_review: Size = 0
   for at, seat in @seats {
     invariant parties.sum(row => row.holdovers + row.projected + row.leaning)
         + too_early
+        + too_close
         + under_review
       == @parties.sum(party => party.holdovers) + at
 
     match seat {
       :too_early => too_early += 1
+      :too_close => too_close += 1
       :leaning(party) => parties[party].leaning += 1
       :projected(party) => parties[party].projected += 1
       :under_review => under_review += 1
     }
   }
 
-  Tally { parties, too_early, under_review }
+  Tally { parties, too_early, too_close, under_review }
 }
 
 fn fresh_control(size: Size, parties: [Party], seats: [Seat]) -> Control {

@@ -64,6 +64,7 @@ spec fn fits(race: Race, ballot: Ballot) -> Bool {
 spec fn counts_as(ballot: Ballot, status: Status, seat: Seat) -> Bool {
   match status {
     :too_early => seat is :too_early
+    :too_close => seat is :too_close
     :leaning(leader) => seat is :leaning(party) and ballot.nominees.get(leader)?.party == party
     :projected(winner) => seat is :projected(party) and ballot.nominees.get(winner)?.party == party
     :under_review(_) => seat is :under_review
@@ -233,7 +234,7 @@ pub fn Desk.apply(edit self, event: Event) -> List<Subject> fails Refusal {
   claim every number, race in @races {
     before = (old @races)[number].status
     if race.status is :projected(winner) and race.status != before {
-      before is :too_early | :leaning(_) and race.supports(winner, race.policy.project)
+      before.is_uncalled() and race.supports(winner, race.policy.project)
     }
   }
 

@@ -50,6 +50,20 @@ pub fn Margin.met_by(self, figures: Figures) -> Candidate? {
   leader
 }
 
+pub spec fn has_counted(figures: Figures, share: Percent) -> Bool {
+  counted = figures.totals.sum()
+  counted > 0 and counted * 10_000 >= share.units * (counted + figures.uncounted)
+}
+
+// Whether some vote is counted, and at least this share of the counted and uncounted votes.
+pub fn count_reaches(figures: Figures, share: Percent) -> Bool {
+  claim result == has_counted(figures, share)
+
+  // This margin only asks how much is counted, so any lead will do.
+  counted = figures.counted()
+  counted > 0 and Margin { counted: share }.is_enough(1, counted, figures.uncounted)
+}
+
 // Percentages are multiplied out, so that nothing is rounded.
 fn Margin.is_enough(self, lead: i128, counted: i128, uncounted: i128) -> Bool {
   lead >= max(@lead_votes, 1)

@@ -5,6 +5,7 @@ import random
 import ./desk { Desk, Subject }
 import ./events { Event }
 import ./figures { Votes }
+import ./margins { Percent }
 import ./setup { Setup }
 import ./wording
 
@@ -33,6 +34,7 @@ fn new_desk(model: Model) -> Desk {
     `
   races = ["0", "1", "2"].map(name => race.replace("NAME", name))
   var setup = json.decode_strict<Setup>(text.replace("RACES", races.join(",")))
+  setup.policy.too_close = json.decode<Percent>("{model.too_close}")
   if model.tie_breaker is some(who) { setup.parties[who].breaks_ties = true }
   for number, modeled in model.races {
     for place in 0..2 {
@@ -83,6 +85,11 @@ fn ModelRace.leans_to(self, who: Int, now: Int) -> Bool {
   @is_closed(now) and @lead(who) > 0 and @lead(who) * 10 >= counted and counted >= @left()
 }
 
+fn ModelRace.is_too_close(self, now: Int, percent: Int) -> Bool {
+  counted = @votes.sum(count => count.sum())
+  @is_closed(now) and counted > 0 and 100 * counted / (counted + @left()) >= percent
+}
+
 fn ModelRace.start_review(edit self) {
   @owed = @winner.take()
   @is_under_review = true
@@ -105,6 +112,7 @@ type Model {
   races: List<ModelRace> = List.filled(3, ModelRace {}),
   tie_breaker: Int? = none,
   favorite: Int? = none,  // gets more votes in every count
+  too_close: Int = 100,
   now: Int = 0,
   control: Text? = none,
   control_owed: Text? = none,
@@ -119,6 +127,7 @@ fn varied_model(seed: u64) -> Model {
     race.closes = [1 + rng.below(4), 1 + rng.below(4)]
   }
 
+  model.too_close = 25 * rng.below(5)
   model
 }
 
@@ -207,7 +216,8 @@ fn Model.step(edit self, edit rng: random.Rng) -> (Event, Bool) {
 
 // Each subject's permitted wording, and what its correction has to say was projected.
 fn Model.script(self) -> List<(Text, Text?)> {
-  var script = List<(Text, Text?)>(), held = [1, 0], leans = [0, 0], early = 0, reviewed = 0
+  var script = List<(Text, Text?)>(), held = [1, 0], leans = [0, 0]
+  var early = 0, close = 0, reviewed = 0
   for number, race in @races {
     words = if race.winner is some(who) {
       held[who] += 1
@@ -218,6 +228,9 @@ fn Model.script(self) -> List<(Text, Text?)> {
     } else if [0, 1].find_where(who => race.leans_to(who, @now)) is some(leader) {
       leans[leader] += 1
       "{number} is leaning to {leader} ({parties[leader]}). That is not a projection."
+    } else if race.is_too_close(@now, @too_close) {
+      close += 1
+      "{number} is too close to call."
     } else {
       early += 1
       "{number} is too early to call."
@@ -235,6 +248,7 @@ fn Model.script(self) -> List<(Text, Text?)> {
   }
 
   if early > 0 { tally.add(" Too early: {early}.") }
+  if close > 0 { tally.add(" Too close: {close}.") }
   if reviewed > 0 { tally.add(" Under review: {reviewed}.") }
   script.push(("{tally} Total: 4.", none))
 

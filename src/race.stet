@@ -1,4 +1,4 @@
-// One race, and how it moves among too early, leaning, projected and under review.
+// One race, and how it moves among too early, too close, leaning, projected and under review.
 import ./figures { Candidate, District, Figures, Votes }
 import ./margins { Margin }
 import ./policy { Policy, SignOff, SignOffs }
@@ -6,9 +6,12 @@ import ./polls { Polls }
 
 pub type Status =
   | too_early
+  | too_close
   | leaning(Candidate)
   | projected(Candidate)
   | under_review(owed: Correction?)
+
+pub spec fn Status.is_uncalled(self) -> Bool { self is :too_early | :too_close | :leaning(_) }
 
 // A projection that was withdrawn, which viewers haven't been told about yet.
 pub data Correction { candidate: Candidate, cause: Cause }
@@ -52,11 +55,18 @@ pub type Race {
       and margins.meets(@figures, @policy.keep, winner)
   }
 
+  // With no lean or projection, it's too close exactly when enough is counted after the polls
+  // close.
+  claim if @status is :too_early | :too_close {
+    (@status is :too_close)
+      == (@polls.are_closed() and margins.has_counted(@figures, @policy.too_close))
+  }
+
   // A race is never held back once it has what a lean or a projection needs.
-  claim if @status is :too_early and @polls.are_closed() {
+  claim if @status is :too_early | :too_close and @polls.are_closed() {
     every candidate: Candidate { not margins.meets(@figures, @policy.lean, candidate) }
   }
-  claim if @status is :too_early | :leaning(_) {
+  claim if @status.is_uncalled() {
     every candidate: Candidate {
       not (@polls.are_closed()
         and @policy.is_signed_off(@sign_offs, candidate)
@@ -76,11 +86,11 @@ pub spec fn Race.supports(self, candidate: Candidate, margin: Margin) -> Bool {
 }
 
 // Whether the race's status is the one that has to come after `before`, given how the rest of the
-// race stands now. Whether it's then too early or leaning is settled by the claims on Race.
+// race stands now. The claims on Race settle whether it's then too early, too close or leaning.
 internal spec fn Race.follows(self, before: Status, ruling: Ruling?) -> Bool {
   match (before, ruling) {
-    (:too_early | :leaning(_), some(:retract)) => @status is :under_review(none)
-    (:too_early | :leaning(_), _) => @status is not :under_review(_)
+    (:too_early | :too_close | :leaning(_), some(:retract)) => @status is :under_review(none)
+    (:too_early | :too_close | :leaning(_), _) => @status is not :under_review(_)
       and every candidate: Candidate {
         (@status == :projected(candidate)) == @supports(candidate, @policy.project)
       }
@@ -91,7 +101,7 @@ internal spec fn Race.follows(self, before: Status, ruling: Ruling?) -> Bool {
       @owes(winner, :votes_changed)
     (:projected(winner), _) => @owes(winner, :sign_off_withdrawn)
     (:under_review(some(_)), some(:correction_aired)) => @status is :under_review(none)
-    (:under_review(none), some(:end_review)) => @status is :too_early | :leaning(_)
+    (:under_review(none), some(:end_review)) => @status.is_uncalled()
     (:under_review(_), _) => @status == before
   }
 }
@@ -179,7 +189,7 @@ internal fn Race.apply(edit self, update: Update) fails Refusal {
   claim if update is :retract { @status is :under_review(_) }
 
   // Outside a review, a race is newly projected exactly when it has all that a projection needs.
-  claim if succeeds and old @status is :too_early | :leaning(_) and update is not :retract {
+  claim if succeeds and (old @status).is_uncalled() and update is not :retract {
     every candidate: Candidate {
       (@status == :projected(candidate))
         == (@polls.are_closed()
@@ -283,7 +293,7 @@ fn Race.refusal(self, update: Update) -> Refusal? {
     :end_review => match @status {
       :under_review(none) => none
       :under_review(some(_)) => :correction_owed
-      :too_early | :leaning(_) | :projected(_) => :not_under_review
+      :too_early | :too_close | :leaning(_) | :projected(_) => :not_under_review
     }
   }
 }
@@ -314,14 +324,15 @@ fn next_status(
 
       :under_review(correction_for(status, cause))
     }
-    :too_early | :leaning(_) => {
+    :too_early | :too_close | :leaning(_) => {
       if not polls.are_closed() { return :too_early }
       if policy.project.met_by(figures) is some(winner)
           and policy.is_signed_off(sign_offs, winner) {
         return :projected(winner)
       }
 
-      if policy.lean.met_by(figures) is some(leader) { :leaning(leader) } else { :too_early }
+      if policy.lean.met_by(figures) is some(leader) { return :leaning(leader) }
+      if margins.count_reaches(figures, policy.too_close) { :too_close } else { :too_early }
     }
   }
 }

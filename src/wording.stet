@@ -28,6 +28,11 @@ pub fn about(desk: Desk, subject: Subject) -> Wording {
       or result.permitted == "{name} is under review, and counts for no party."
   }
 
+  // Nor do they while it's too close.
+  claim if subject is :race(number) and desk.races[number].status is :too_close {
+    result.permitted == "{desk.ballots[number].name} is too close to call."
+  }
+
   // The words for a projection name its winner, with their own party and race.
   claim if subject is :race(number) and desk.races[number].status is :projected(winner) {
     ballot = desk.ballots[number]
@@ -78,6 +83,7 @@ fn about_race(desk: Desk, number: RaceNumber) -> Wording {
   parties = desk.chamber.parties
   match desk.races[number].status {
     :too_early => Wording { permitted: "{ballot.name} is too early to call." }
+    :too_close => Wording { permitted: "{ballot.name} is too close to call." }
     :leaning(leader) => Wording {
       permitted: "{ballot.name} is leaning to {title(ballot, parties, leader)}. That is not a projection.",
     }
@@ -147,6 +153,7 @@ fn tally_text(desk: Desk) -> Text {
   var text = "Seats in {desk.chamber_name}, held over or projected: {held.join(", ")}."
   if not leaning.is_empty() { text.add(" Leaning: {leaning.join(", ")}.") }
   if tally.too_early > 0 { text.add(" Too early: {tally.too_early}.") }
+  if tally.too_close > 0 { text.add(" Too close: {tally.too_close}.") }
   if tally.under_review > 0 { text.add(" Under review: {tally.under_review}.") }
   text + " Total: {desk.chamber.size}."
 }

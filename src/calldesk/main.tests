@@ -105,6 +105,7 @@ table BadSetup | good: Str                  | bad: Str                          
   too_precise  | `"lead_points": 3`         | `"lead_points": 3.004`             | `"policy.lean.lead_points": must have at most 2 digits after the point`
   no_expected  | `, "expected_votes": 4000` | ""                                 | `"races[0].districts[1].expected_votes": is needed`
   no_keep      | `"keep": {"lead_points": 0.5, "lead_over_uncounted": 50},` | "" | `"policy.keep": is needed`
+  over_100     | `"lean":`                  | `"too_close": 100.01, "lean":`     | `"policy.too_close": must be 0 to 100`
   role_twice   | `"analyst": 1,`            | `"analyst": 2, "analyst": 1,`      | `"policy.sign_offs.*, line 18": appears twice`
 }
 

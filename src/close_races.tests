@@ -1,0 +1,96 @@
+// Seeing a close race through. Each test starts from the demo's setup, and reads the words that
+// each line of the feed changes.
+import json
+import ./desk { Desk }
+import ./figures { Votes }
+import ./samples { demo_setup, demo_setup_json, feed }
+import ./setup { Setup }
+import ./wording
+
+const south_too_early = "South is too early to call."
+const south_too_close = "South is too close to call."
+const control_too_early = "It is too early to say who will control the Senate."
+const seats = "Seats in the Senate, held over or projected:"
+
+// Feeds one line, given as its members with ' for ". Returns the words of each subject it changed.
+fn Desk.send(edit self, members: Str) -> List<Text> {
+  var said = List<Text>()
+  for subject in feed(edit self, "\{{members}}".replace("'", "\"")) {
+    words = wording.about(self, subject)
+    if words.correction is some(correction) { said.push(correction) }
+    said.push(words.permitted)
+  }
+
+  said
+}
+
+fn Desk.clock(edit self, time: Str) -> List<Text> {
+  @send("'type':'clock','now':'2026-11-03T{time}:00-05:00','set_back':true")
+}
+
+fn Desk.port(edit self, ames: Votes, boyd: Votes) -> List<Text> {
+  votes = "\{'Ames':{ames},'Boyd':{boyd}}"
+  @send("'type':'count','race':'North','district':'Port','votes':{votes},'uncounted':0")
+}
+
+fn Desk.valley(
+  edit self,
+  cruz: Votes,
+  diaz: Votes,
+  eng: Votes,
+  uncounted: Votes? = 0,
+) -> List<Text> {
+  votes = "\{'Cruz':{cruz},'Diaz':{diaz},'Eng':{eng}}"
+  estimate = uncounted.map(left => ",'uncounted':{left}") else ""
+  @send("'type':'count','race':'South','district':'Valley','votes':{votes}{estimate}")
+}
+
+fn Desk.estimate_valley(edit self, uncounted: Votes) -> List<Text> {
+  @send("'type':'estimate','race':'South','district':'Valley','uncounted':{uncounted}")
+}
+
+fn Desk.sign_off(edit self, analyst: Str, candidate: Str, race: Str = "South") -> List<Text> {
+  @send("'type':'sign_off','race':'{race}','analyst':'{analyst}','candidate':'{candidate}'")
+}
+
+fn Desk.south(self) -> Text { wording.about(self, :race(1)).permitted }
+fn Desk.control(self) -> Text { wording.about(self, :control).permitted }
+
+fn desk_too_close_at(percent: Str) -> Desk {
+  text = demo_setup_json.replace(`"lean":`, "\"too_close\": {percent}, \"lean\":")
+  Desk.new(json.decode_strict<Setup>(text))
+}
+
+test "a close race is too early until its last vote is counted" {
+  var desk = Desk.new(demo_setup())
+  _ = desk.clock("21:00")
+  expect desk.valley(5500, 5520, 979, uncounted: 1) == []
+  expect desk.south() == south_too_early
+  expect desk.valley(5500, 5520, 980) == [
+    south_too_close,
+    "{seats} Harbor 2, Meadow 1, Independent 0. Too early: 1. Too close: 1. Total: 5.",
+  ]
+  expect desk.control() == control_too_early
+}
+
+test "a policy can call a race too close sooner, once its polls have closed" {
+  var desk = desk_too_close_at("90")
+  expect desk.valley(4500, 4500, 0, uncounted: 1000) == []
+  expect desk.clock("20:00").has(south_too_close)
+  expect desk.estimate_valley(1001).has(south_too_early)
+}
+
+test "a race isn't too close until some vote is counted" {
+  var desk = desk_too_close_at(each("0", "100"))
+  expect desk.clock("20:00") == []
+  expect desk.valley(0, 0, 0) == []
+  expect desk.valley(1, 1, 0).has(south_too_close)
+}
+
+test "one uncounted vote isn't lost among the largest counts" {
+  var desk = Desk.new(demo_setup())
+  _ = desk.clock("21:00")
+  most = Int.max_value()
+  expect desk.valley(most, most, most, uncounted: 1) == []
+  expect desk.estimate_valley(0).has(south_too_close)
+}
