@@ -29,6 +29,7 @@ pub type Outcome = controlled_by(PartyNumber) | no_control
 
 pub type Control =
   | undecided
+  | too_close  // It's undecided, and only waits on races that are too close.
   | projected(Outcome)
   | correction_owed(Outcome)  // This projection was withdrawn, and viewers haven't been told yet.
 
@@ -41,9 +42,14 @@ pub type Chamber {
   claim @parties.sum(party => party.holdovers) + @seats.size == @size
   claim every seat in @seats { is_known(seat, @parties.size) }
   claim if @control is :projected(outcome) { is_certain(outcome, @size, @parties, @seats) }
-  claim if @control is :undecided {
+  claim if @control is :undecided | :too_close {
     every outcome: Outcome { not is_certain(outcome, @size, @parties, @seats) }
+      and (@control is :too_close) == are_called_or_too_close(@seats)
   }
+
+spec fn are_called_or_too_close(seats: [Seat]) -> Bool {
+  every seat in seats { seat is :projected(_) | :too_close }
+}
 
 pub spec fn is_known(seat: Seat, parties: Int) -> Bool {
   if seat is :leaning(party) | :projected(party) { party < parties } else { true }
@@ -103,12 +109,12 @@ pub fn Chamber.update(edit self, take seats: List<Seat>) {
         :correction_owed(outcome)
       }
     :correction_owed(_) => @control == old @control
-    :undecided => @control is not :correction_owed(_)
+    :undecided | :too_close => @control is not :correction_owed(_)
   }
 
   @seats = seats
   match @control {
-    :undecided => @control = fresh_control(@size, @parties, @seats)
+    :undecided | :too_close => @control = fresh_control(@size, @parties, @seats)
     :projected(outcome) => if not holds(outcome, @size, @parties, @seats) {
       @control = :correction_owed(outcome)
     }
@@ -169,7 +175,9 @@ pub fn Chamber.tally(self) -> Tally {
 fn fresh_control(size: Size, parties: [Party], seats: [Seat]) -> Control {
   claim match result {
     :projected(outcome) => is_certain(outcome, size, parties, seats)
-    :undecided => every outcome: Outcome { not is_certain(outcome, size, parties, seats) }
+    :undecided | :too_close => every outcome: Outcome {
+      not is_certain(outcome, size, parties, seats)
+    } and (result is :too_close) == are_called_or_too_close(seats)
     :correction_owed(_) => false
   }
 
@@ -183,7 +191,8 @@ fn fresh_control(size: Size, parties: [Party], seats: [Seat]) -> Control {
     }
   }
 
-  if holds(:no_control, size, parties, seats) { :projected(:no_control) } else { :undecided }
+  if holds(:no_control, size, parties, seats) { return :projected(:no_control) }
+  if seats.all(seat => seat is :projected(_) | :too_close) { :too_close } else { :undecided }
 }
 
 fn holds(outcome: Outcome, size: Size, parties: [Party], seats: [Seat]) -> Bool {

@@ -57,3 +57,20 @@ test "control that's withdrawn isn't projected again until the correction is air
   expect chamber.correction_aired()
   expect chamber.control == :projected(:controlled_by(1))
 }
+
+test "control is too close only while every race that it waits on is" {
+  expect chamber_with([red, blue], [:projected(0), :too_close, :too_close]).control == :too_close
+  last: Seat = each(Seat.leaning(0), Seat.under_review, Seat.too_early)
+  expect chamber_with([red, blue], [:projected(0), :too_close, last]).control == :undecided
+  expect chamber_with([red, blue], [:projected(0), :projected(0), :too_close]).control
+    == :projected(:controlled_by(0))
+}
+
+test "a correction about control is aired before control is too close" {
+  var chamber = chamber_with([red, blue], [:projected(0)])
+  chamber.update([:under_review])
+  chamber.update([:too_close])
+  expect chamber.control == :correction_owed(:controlled_by(0))
+  expect chamber.correction_aired()
+  expect chamber.control == :too_close
+}

@@ -10,6 +10,7 @@ import ./wording
 const south_too_early = "South is too early to call."
 const south_too_close = "South is too close to call."
 const control_too_early = "It is too early to say who will control the Senate."
+const control_too_close = "Control of the Senate is too close to call."
 const seats = "Seats in the Senate, held over or projected:"
 
 // Feeds one line, given as its members with ' for ". Returns the words of each subject it changed.
@@ -93,4 +94,21 @@ test "one uncounted vote isn't lost among the largest counts" {
   most = Int.max_value()
   expect desk.valley(most, most, most, uncounted: 1) == []
   expect desk.estimate_valley(0).has(south_too_close)
+}
+
+// Boyd is projected in North, and Diaz leads South by 20 votes, with none left to count.
+fn close_night() -> Desk {
+  var desk = Desk.new(demo_setup())
+  _ = desk.clock("21:00")
+  _ = desk.port(2000, 8000)
+  for analyst in ["Ann", "Ed"] { _ = desk.sign_off(analyst, "Boyd", "North") }
+  _ = desk.valley(5500, 5520, 980)
+  desk
+}
+
+test "control is too close to call while it waits on a race that is" {
+  var desk = close_night()
+  expect desk.control() == control_too_close
+  expect desk.estimate_valley(1).has(control_too_early)
+  expect desk.estimate_valley(0).has(control_too_close)
 }

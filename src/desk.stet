@@ -258,7 +258,7 @@ pub fn Desk.apply(edit self, event: Event) -> List<Subject> fails Refusal {
     :projected(outcome) => @chamber.control == :correction_owed(outcome)
     :correction_owed(outcome) if event is not :control_correction_aired =>
       @chamber.control == :correction_owed(outcome)
-    :correction_owed(_) | :undecided => @chamber.control is not :correction_owed(_)
+    :correction_owed(_) | :undecided | :too_close => @chamber.control is not :correction_owed(_)
   }
 
   // Every change to a race, the tally or control is reported.

@@ -252,8 +252,9 @@ fn Model.script(self) -> List<(Text, Text?)> {
   if reviewed > 0 { tally.add(" Under review: {reviewed}.") }
   script.push(("{tally} Total: 4.", none))
 
-  var control = @control.map(who => "We project that {who} will control it.")
-    else "It is too early to say who will control it."
+  var control = "It is too early to say who will control it."
+  if held.sum() + close == 4 { control = "Control of it is too close to call." }
+  if @control is some(who) { control = "We project that {who} will control it." }
   if @control_owed is not none { control = "Control of it is under review." }
   script.push((control, @control_owed.map(who => "that {who} would control")))
   script
@@ -314,6 +315,7 @@ test "a long night reaches every outcome, and every cause of a correction" {
     "Red will control",
     "Blue will control",
     "no party will control",
+    "Control of it is too close",
     "Red would control",
     "Blue would control",
     "no party would control",

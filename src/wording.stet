@@ -67,6 +67,7 @@ pub fn about(desk: Desk, subject: Subject) -> Wording {
         "We project that {desk.chamber.parties[party].name} will control {name}."
       :projected(:no_control) => "We project that no party will control {name}."
       :undecided => "It is too early to say who will control {name}."
+      :too_close => "Control of {name} is too close to call."
       :correction_owed(_) => "Control of {name} is under review."
     }
   }
@@ -121,6 +122,7 @@ fn about_control(desk: Desk) -> Wording {
   name = desk.chamber_name
   match desk.chamber.control {
     :undecided => Wording { permitted: "It is too early to say who will control {name}." }
+    :too_close => Wording { permitted: "Control of {name} is too close to call." }
     :projected(outcome) => Wording {
       permitted: "We project that {controller(desk, outcome)} will control {name}.",
     }
