@@ -47,6 +47,7 @@ pub type Count = events.Count
 pub type Estimate = events.Estimate
 pub type SignOff = events.SignOff
 pub type Decision = events.Decision
+pub type Recount = events.Recount
 pub type Aired = events.Aired
 pub type Refusal = events.Refusal
 pub type RaceRefusal = race.Refusal

@@ -2,6 +2,7 @@
 // each line of the feed changes.
 import json
 import ./desk { Desk }
+import ./events { Refusal }
 import ./figures { Votes }
 import ./samples { demo_setup, demo_setup_json, feed }
 import ./setup { Setup }
@@ -11,6 +12,8 @@ const south_too_early = "South is too early to call."
 const south_too_close = "South is too close to call."
 const control_too_early = "It is too early to say who will control the Senate."
 const control_too_close = "Control of the Senate is too close to call."
+const recounting = "A recount is under way."
+const meadow_controls = "We project that Meadow will control the Senate."
 const seats = "Seats in the Senate, held over or projected:"
 
 // Feeds one line, given as its members with ' for ". Returns the words of each subject it changed.
@@ -54,6 +57,14 @@ fn Desk.sign_off(edit self, analyst: Str, candidate: Str, race: Str = "South") -
   @send("'type':'sign_off','race':'{race}','analyst':'{analyst}','candidate':'{candidate}'")
 }
 
+fn Desk.tell(edit self, kind: Str, race: Str = "South") -> List<Text> {
+  @send("'type':'{kind}','race':'{race}'")
+}
+
+fn Desk.decide(edit self, analyst: Str, kind: Str, race: Str = "South") -> List<Text> {
+  @send("'type':'{kind}','race':'{race}','analyst':'{analyst}'")
+}
+
 fn Desk.south(self) -> Text { wording.about(self, :race(1)).permitted }
 fn Desk.control(self) -> Text { wording.about(self, :control).permitted }
 
@@ -77,6 +88,7 @@ test "a close race is too early until its last vote is counted" {
 test "a policy can call a race too close sooner, once its polls have closed" {
   var desk = desk_too_close_at("90")
   expect desk.valley(4500, 4500, 0, uncounted: 1000) == []
+  expect desk.tell("recount") fails Refusal.not_allowed(:polls_open)
   expect desk.clock("20:00").has(south_too_close)
   expect desk.estimate_valley(1001).has(south_too_early)
 }
@@ -111,4 +123,44 @@ test "control is too close to call while it waits on a race that is" {
   expect desk.control() == control_too_close
   expect desk.estimate_valley(1).has(control_too_early)
   expect desk.estimate_valley(0).has(control_too_close)
+}
+
+test "a recount holds a projection back until it ends" {
+  var desk = close_night()
+  expect desk.tell("end_recount") fails Refusal.not_allowed(:not_recounting)
+  expect desk.tell("recount") == ["{south_too_close} {recounting}"]
+  expect desk.valley(5000, 6020, 980) == []
+  for analyst in ["Ann", "Ed"] { expect desk.sign_off(analyst, "Diaz") == [] }
+  expect desk.tell("recount") fails Refusal.not_allowed(:recounting)
+  expect desk.tell("end_recount") == [
+    "We project that Diaz (Meadow) will win South.",
+    "{seats} Harbor 2, Meadow 3, Independent 0. Total: 5.",
+    meadow_controls,
+  ]
+}
+
+test "a projection stands or falls as usual in a recount, which outlasts the review" {
+  var desk = close_night()
+  expect desk.tell("recount", "North")
+    == ["We project that Boyd (Meadow) will win North. {recounting}"]
+  expect desk.port(5000, 5000) == [
+    "Earlier we projected that Boyd (Meadow) would win North. We have withdrawn that projection, because the vote figures changed.",
+    "North is under review, and counts for no party. {recounting}",
+    "{seats} Harbor 2, Meadow 1, Independent 0. Too close: 1. Under review: 1. Total: 5.",
+    control_too_early,
+  ]
+
+  _ = desk.tell("correction_aired", "North")
+  expect desk.decide("Ed", "end_review", "North").has("North is too close to call. {recounting}")
+  expect desk.tell("end_recount", "North").has("North is too early to call.")
+}
+
+test "a recount takes a lean away, and goes on if the polls reopen" {
+  var desk = close_night()
+  leaning = "South is leaning to Diaz (Meadow). That is not a projection."
+  expect desk.valley(5000, 6020, 980).has(leaning)
+  expect desk.tell("recount").has("{south_too_close} {recounting}")
+  expect desk.clock("19:00").has("{south_too_early} {recounting}")
+  expect desk.clock("20:00").has("{south_too_close} {recounting}")
+  expect desk.tell("end_recount").has(leaning)
 }

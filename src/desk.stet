@@ -80,6 +80,7 @@ spec fn starts_as(race: Race, given: RaceSetup, team_policy: Policy) -> Bool {
     and every total in race.figures.totals { total == 0 }
     and every baseline in race.figures.baselines { baseline == 0 }
     and race.sign_offs.is_empty()
+    and not race.is_recounting
     and race.status is :too_early
 }
 
@@ -223,6 +224,13 @@ pub fn Desk.apply(edit self, event: Event) -> List<Subject> fails Refusal {
     }
   }
 
+  // Only a race's own `recount` and `end_recount` start and end its recount.
+  claim if succeeds {
+    every number, was in old @races {
+      effects.recount_follows(event, @ballots[number], was, @races[number])
+    }
+  }
+
   // Every race moves to the status that the event leaves it in, and to no other.
   claim if succeeds {
     every number, was in old @races {
@@ -230,11 +238,11 @@ pub fn Desk.apply(edit self, event: Event) -> List<Subject> fails Refusal {
     }
   }
 
-  // A new projection meets `project`, and never comes straight out of a review.
+  // A new projection meets `project`, and never comes straight out of a review, or in a recount.
   claim every number, race in @races {
     before = (old @races)[number].status
     if race.status is :projected(winner) and race.status != before {
-      before.is_uncalled() and race.supports(winner, race.policy.project)
+      before.is_uncalled() and not race.is_recounting and race.supports(winner, race.policy.project)
     }
   }
 
@@ -264,7 +272,9 @@ pub fn Desk.apply(edit self, event: Event) -> List<Subject> fails Refusal {
   // Every change to a race, the tally or control is reported.
   claim if succeeds {
     every number, race in @races {
-      race.status == (old @races)[number].status or result.has(:race(number))
+      was = (old @races)[number]
+      (race.status == was.status and race.is_recounting == was.is_recounting)
+        or result.has(:race(number))
     }
   }
 
@@ -319,13 +329,13 @@ fn seats_for(ballots: [Ballot], races: [Race]) -> List<Seat> {
   seats
 }
 
-// Returns whether the race's status changed.
+// Returns whether the race's status changed, or its recount began or ended.
 fn update_race(edit race: Race, update: Update) -> Bool {
   proved require race.fits(update)
 
-  before = race.status
+  before = (race.status, race.is_recounting)
   race.apply(update)
-  race.status != before
+  (race.status, race.is_recounting) != before
 }
 
 // An event whose names have been looked up.
@@ -377,6 +387,8 @@ fn Desk.resolve(self, event: Event) -> Action fails Refusal {
       :update(@decided_race(decision), :withdraw_sign_off(decision.analyst))
     :retract(decision) => :update(@decided_race(decision), :retract)
     :end_review(decision) => :update(@decided_race(decision), :end_review)
+    :recount(recount) => :update(@race_number(recount.race), :recount)
+    :end_recount(recount) => :update(@race_number(recount.race), :end_recount)
     :correction_aired(aired) => :update(@race_number(aired.race), :correction_aired)
     :control_correction_aired => :air_control_correction
   }

@@ -21,6 +21,8 @@ pub spec fn is_valid(event: Event, ballot: Ballot, was: Race, roles: Map<Text, T
     :withdraw_sign_off(sent) => was.sign_offs.has(sent.analyst)
     :retract(sent) => roles.has(sent.analyst) and was.status is not :under_review(_)
     :end_review(sent) => roles.has(sent.analyst) and was.status is :under_review(none)
+    :recount(_) => was.polls.are_closed() and not was.is_recounting
+    :end_recount(_) => was.is_recounting
     :correction_aired(_) => was.status is :under_review(some(_))
     :clock(_) | :control_correction_aired => false
   }
@@ -105,6 +107,14 @@ pub spec fn signers_follow(event: Event, ballot: Ballot, was: Race, race: Race) 
       :withdraw_sign_off(sent) if sent.race == ballot.name and sent.analyst == analyst => false
       else => was.sign_offs.get(analyst) is some(given) and race.upholds(given)
     }
+  }
+}
+
+pub spec fn recount_follows(event: Event, ballot: Ballot, was: Race, race: Race) -> Bool {
+  race.is_recounting == match event {
+    :recount(sent) if sent.race == ballot.name => true
+    :end_recount(sent) if sent.race == ballot.name => false
+    else => was.is_recounting
   }
 }
 

@@ -14,6 +14,8 @@ pub type Event =
   | withdraw_sign_off(Decision)
   | retract(Decision)
   | end_review(Decision)
+  | recount(Recount)
+  | end_recount(Recount)
   | correction_aired(Aired)
   | control_correction_aired
 
@@ -28,6 +30,7 @@ pub spec fn Event.is_about(self, race_name: Str) -> Bool {
     :sign_off(signed) => signed.race == race_name
     :withdraw_sign_off(decision) | :retract(decision) | :end_review(decision) =>
       decision.race == race_name
+    :recount(recount) | :end_recount(recount) => recount.race == race_name
     :correction_aired(aired) => aired.race == race_name
   }
 }
@@ -45,6 +48,7 @@ pub data Count { race: Text, district: Text, votes: Map<Text, Votes>, uncounted:
 pub data Estimate { race: Text, district: Text, uncounted: Votes }
 pub data SignOff { race: Text, analyst: Text, candidate: Text }
 pub data Decision { race: Text, analyst: Text }
+pub data Recount { race: Text }
 pub data Aired { race: Text }
 
 pub type Refusal =

@@ -55,6 +55,7 @@ type ModelRace {
   signed: List<(Text, Int)> = [],
   winner: Int? = none,
   is_under_review: Bool = false,
+  is_recounting: Bool = false,
   owed: Int? = none,
 }
 
@@ -82,11 +83,13 @@ fn ModelRace.is_approved(self, who: Int) -> Bool {
 
 fn ModelRace.leans_to(self, who: Int, now: Int) -> Bool {
   counted = @votes.sum(count => count.sum())
+  if @is_recounting { return false }
   @is_closed(now) and @lead(who) > 0 and @lead(who) * 10 >= counted and counted >= @left()
 }
 
 fn ModelRace.is_too_close(self, now: Int, percent: Int) -> Bool {
   counted = @votes.sum(count => count.sum())
+  if @is_recounting { return @is_closed(now) }
   @is_closed(now) and counted > 0 and 100 * counted / (counted + @left()) >= percent
 }
 
@@ -103,6 +106,7 @@ fn ModelRace.settle(edit self, now: Int) {
     return
   }
 
+  if @is_recounting { return }
   for who in 0..2 {
     if @is_closed(now) and @can_project(who) and @is_approved(who) { @winner = who }
   }
@@ -113,6 +117,7 @@ type Model {
   tie_breaker: Int? = none,
   favorite: Int? = none,  // gets more votes in every count
   too_close: Int = 100,
+  runs_late: Bool = false,  // whether it also draws the events that settle a close race
   now: Int = 0,
   control: Text? = none,
   control_owed: Text? = none,
@@ -159,7 +164,7 @@ fn Model.step(edit self, edit rng: random.Rng) -> (Event, Bool) {
   analyst = staff[rng.below(4)]
   decision = events.Decision { race, analyst }
   edit model = @races[number]
-  match rng.below(60) {
+  match rng.below(if @runs_late { 64 } else { 60 }) {
     0 | 1 => {
       now = rng.below(8) + if rng.below(4) == 0 { 12 } else { 0 }
       (set_back, jump) = (rng.below(3) == 0, rng.below(3) == 0)
@@ -204,6 +209,12 @@ fn Model.step(edit self, edit rng: random.Rng) -> (Event, Bool) {
     }
     18..=22 => (:correction_aired(events.Aired { race }), model.owed.take() is not none)
     23 => (:control_correction_aired, @control_owed.take() is not none)
+    60 => {
+      is_accepted = model.is_closed(@now) and not model.is_recounting
+      if is_accepted { model.is_recounting = true }
+      (:recount(events.Recount { race }), is_accepted)
+    }
+    61..=63 => (:end_recount(events.Recount { race }), replace(edit model.is_recounting, false))
     else => {
       who = rng.below(2)
       is_accepted =
@@ -219,7 +230,7 @@ fn Model.script(self) -> List<(Text, Text?)> {
   var script = List<(Text, Text?)>(), held = [1, 0], leans = [0, 0]
   var early = 0, close = 0, reviewed = 0
   for number, race in @races {
-    words = if race.winner is some(who) {
+    var words = if race.winner is some(who) {
       held[who] += 1
       "We project that {who} ({parties[who]}) will win {number}."
     } else if race.is_under_review {
@@ -236,6 +247,7 @@ fn Model.script(self) -> List<(Text, Text?)> {
       "{number} is too early to call."
     }
 
+    if race.is_recounting { words.add(" A recount is under way.") }
     script.push((words, race.owed.map(who => "that {who} ({parties[who]}) would win {number}.")))
   }
 
@@ -299,6 +311,10 @@ test "it does so whatever the districts expect, and whoever breaks ties" (
   seed: u64,
 ) {
   _ = run_night(varied_model(setup_seed), seed, 300)
+}
+
+test "it does so on a night that runs late" (setup_seed: u64, seed: u64) {
+  _ = run_night(Model { ..varied_model(setup_seed), runs_late: true }, seed, 600)
 }
 
 test "with a party to break ties, a long night never leaves nobody in control" {

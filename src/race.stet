@@ -28,6 +28,8 @@ pub type Update =
   | retract
   | correction_aired
   | end_review
+  | recount
+  | end_recount
 
 pub table Refusal    | message: Str {
   under_review       | "the race is under review"
@@ -37,6 +39,9 @@ pub table Refusal    | message: Str {
   not_signed         | "that analyst has no sign-off to withdraw"
   correction_owed    | "the correction has to be aired first"
   no_correction_owed | "no correction is owed"
+  polls_open         | "the race has polls open"
+  recounting         | "the race has a recount under way"
+  not_recounting     | "the race has no recount under way"
 }
 
 pub type Race {
@@ -44,10 +49,11 @@ pub type Race {
   pub readonly figures: Figures,
   pub readonly polls: Polls,
   pub readonly sign_offs: SignOffs,
+  pub readonly is_recounting: Bool,
   pub readonly status: Status,
 }
   claim if @status is :leaning(leader) {
-    @polls.are_closed() and margins.meets(@figures, @policy.lean, leader)
+    @polls.are_closed() and not @is_recounting and margins.meets(@figures, @policy.lean, leader)
   }
   claim if @status is :projected(winner) {
     @polls.are_closed()
@@ -55,18 +61,19 @@ pub type Race {
       and margins.meets(@figures, @policy.keep, winner)
   }
 
-  // With no lean or projection, it's too close exactly when enough is counted after the polls
-  // close.
+  // With no lean or projection, it's too close exactly when its polls have closed, and it has a
+  // recount or enough counted.
   claim if @status is :too_early | :too_close {
     (@status is :too_close)
-      == (@polls.are_closed() and margins.has_counted(@figures, @policy.too_close))
+      == (@polls.are_closed()
+        and (@is_recounting or margins.has_counted(@figures, @policy.too_close)))
   }
 
-  // A race is never held back once it has what a lean or a projection needs.
-  claim if @status is :too_early | :too_close and @polls.are_closed() {
+  // Only a recount holds a race back once it has what a lean or a projection needs.
+  claim if @status is :too_early | :too_close and @polls.are_closed() and not @is_recounting {
     every candidate: Candidate { not margins.meets(@figures, @policy.lean, candidate) }
   }
-  claim if @status.is_uncalled() {
+  claim if @status.is_uncalled() and not @is_recounting {
     every candidate: Candidate {
       not (@polls.are_closed()
         and @policy.is_signed_off(@sign_offs, candidate)
@@ -92,7 +99,8 @@ internal spec fn Race.follows(self, before: Status, ruling: Ruling?) -> Bool {
     (:too_early | :too_close | :leaning(_), some(:retract)) => @status is :under_review(none)
     (:too_early | :too_close | :leaning(_), _) => @status is not :under_review(_)
       and every candidate: Candidate {
-        (@status == :projected(candidate)) == @supports(candidate, @policy.project)
+        (@status == :projected(candidate))
+          == (not @is_recounting and @supports(candidate, @policy.project))
       }
     (:projected(winner), some(:retract)) => @owes(winner, :retracted)
     (:projected(winner), _) if @supports(winner, @policy.keep) => @status == before
@@ -149,7 +157,14 @@ pub fn Race.new(
   take figures: Figures,
   take closes: polls.ClosingTimes,
 ) -> Race {
-  Race { policy, figures, polls: Polls.new(closes), sign_offs: Map(), status: :too_early }
+  Race {
+    policy,
+    figures,
+    polls: Polls.new(closes),
+    sign_offs: Map(),
+    is_recounting: false,
+    status: :too_early,
+  }
 }
 
 // This is the only way to change a race.
@@ -165,6 +180,8 @@ internal fn Race.apply(edit self, update: Update) fails Refusal {
     :retract => old @status is not :under_review(_)
     :correction_aired => old @status is :under_review(some(_))
     :end_review => old @status is :under_review(none)
+    :recount => (old @polls).are_closed() and not old @is_recounting
+    :end_recount => old @is_recounting
   }
 
   // A projection stands or becomes a correction, which stays owed until it's aired.
@@ -188,15 +205,25 @@ internal fn Race.apply(edit self, update: Update) fails Refusal {
 
   claim if update is :retract { @status is :under_review(_) }
 
-  // Outside a review, a race is newly projected exactly when it has all that a projection needs.
+  // Outside a review or a recount, a race is newly projected exactly when it has all that a
+  // projection needs.
   claim if succeeds and (old @status).is_uncalled() and update is not :retract {
     every candidate: Candidate {
       (@status == :projected(candidate))
         == (@polls.are_closed()
+          and not @is_recounting
           and @policy.is_signed_off(@sign_offs, candidate)
           and margins.meets(@figures, @policy.project, candidate))
     }
   }
+
+  // Nothing else starts or ends a recount.
+  claim @is_recounting
+    == if succeeds and update is :recount | :end_recount {
+      update is :recount
+    } else {
+      old @is_recounting
+    }
 
   // A sign-off only ever comes from its own analyst's update.
   claim every analyst, given in @sign_offs {
@@ -271,13 +298,15 @@ internal fn Race.apply(edit self, update: Update) fails Refusal {
     :retract => @status = :under_review(correction_for(@status, :retracted))
     :correction_aired => @status = :under_review(none)
     :end_review => @status = :too_early
+    :recount => @is_recounting = true
+    :end_recount => @is_recounting = false
   }
 
   // A sign-off lapses with the lead that it was given on, and doesn't come back if the lead does.
   ahead = @policy.keep.met_by(@figures)
   @sign_offs.retain((_, given) => given.candidate == ahead)
 
-  @status = next_status(@status, @policy, @figures, @polls, @sign_offs)
+  @status = next_status(@status, @policy, @figures, @polls, @sign_offs, @is_recounting)
   if @status is :under_review(_) { @sign_offs.clear() }
 }
 
@@ -295,6 +324,9 @@ fn Race.refusal(self, update: Update) -> Refusal? {
       :under_review(some(_)) => :correction_owed
       :too_early | :too_close | :leaning(_) | :projected(_) => :not_under_review
     }
+    :recount if not @polls.are_closed() => :polls_open
+    :recount => if @is_recounting { :recounting } else { none }
+    :end_recount => if @is_recounting { none } else { :not_recounting }
   }
 }
 
@@ -308,6 +340,7 @@ fn next_status(
   figures: Figures,
   polls: Polls,
   sign_offs: SignOffs,
+  is_recounting: Bool,
 ) -> Status {
   match status {
     :under_review(_) => status
@@ -326,6 +359,7 @@ fn next_status(
     }
     :too_early | :too_close | :leaning(_) => {
       if not polls.are_closed() { return :too_early }
+      if is_recounting { return :too_close }
       if policy.project.met_by(figures) is some(winner)
           and policy.is_signed_off(sign_offs, winner) {
         return :projected(winner)

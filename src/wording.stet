@@ -19,18 +19,25 @@ pub fn about(desk: Desk, subject: Subject) -> Wording {
     :control => desk.chamber.control is :correction_owed(_)
   }
 
+  // A race's words end with this during its recount, and at no other time.
+  spec ending = if subject is :race(number) and desk.races[number].is_recounting {
+    " A recount is under way."
+  } else {
+    ""
+  }
+
   // While a race has polls open, or is too early or under review, the permitted words name nobody.
   claim if subject is :race(number)
       and (not desk.races[number].polls.are_closed()
         or desk.races[number].status is :too_early | :under_review(_)) {
     name = desk.ballots[number].name
-    result.permitted == "{name} is too early to call."
-      or result.permitted == "{name} is under review, and counts for no party."
+    result.permitted == "{name} is too early to call.{ending}"
+      or result.permitted == "{name} is under review, and counts for no party.{ending}"
   }
 
   // Nor do they while it's too close.
   claim if subject is :race(number) and desk.races[number].status is :too_close {
-    result.permitted == "{desk.ballots[number].name} is too close to call."
+    result.permitted == "{desk.ballots[number].name} is too close to call.{ending}"
   }
 
   // The words for a projection name its winner, with their own party and race.
@@ -38,7 +45,8 @@ pub fn about(desk: Desk, subject: Subject) -> Wording {
     ballot = desk.ballots[number]
     nominee = ballot.nominees[winner]
     party = desk.chamber.parties[nominee.party]
-    result.permitted == "We project that {nominee.name} ({party.name}) will win {ballot.name}."
+    result.permitted
+      == "We project that {nominee.name} ({party.name}) will win {ballot.name}.{ending}"
   }
 
   // So do the words for a lean, which say that it isn't a projection, and for a correction.
@@ -82,7 +90,7 @@ pub fn about(desk: Desk, subject: Subject) -> Wording {
 fn about_race(desk: Desk, number: RaceNumber) -> Wording {
   ballot = desk.ballots[number]
   parties = desk.chamber.parties
-  match desk.races[number].status {
+  var words = match desk.races[number].status {
     :too_early => Wording { permitted: "{ballot.name} is too early to call." }
     :too_close => Wording { permitted: "{ballot.name} is too close to call." }
     :leaning(leader) => Wording {
@@ -99,6 +107,9 @@ fn about_race(desk: Desk, number: RaceNumber) -> Wording {
       }),
     }
   }
+
+  if desk.races[number].is_recounting { words.permitted.add(" A recount is under way.") }
+  words
 }
 
 fn title(ballot: Ballot, parties: [Party], candidate: Candidate) -> Text {
