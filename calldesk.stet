@@ -46,6 +46,7 @@ pub type ClosingTime = events.ClosingTime
 pub type Count = events.Count
 pub type Estimate = events.Estimate
 pub type SignOff = events.SignOff
+pub type Confirmation = events.Confirmation
 pub type Decision = events.Decision
 pub type Recount = events.Recount
 pub type Aired = events.Aired
@@ -63,6 +64,7 @@ pub type Figures = figures.Figures
 pub type Polls = polls.Polls
 pub type ClosingTimes = polls.ClosingTimes
 pub type StandingSignOff = policy.SignOff
+pub type StandingConfirmation = policy.SignOff
 
 // How the chamber stands
 pub type Chamber = chamber.Chamber

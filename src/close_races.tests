@@ -57,6 +57,10 @@ fn Desk.sign_off(edit self, analyst: Str, candidate: Str, race: Str = "South") -
   @send("'type':'sign_off','race':'{race}','analyst':'{analyst}','candidate':'{candidate}'")
 }
 
+fn Desk.confirm(edit self, analyst: Str, candidate: Str) -> List<Text> {
+  @send("'type':'confirm','race':'South','analyst':'{analyst}','candidate':'{candidate}'")
+}
+
 fn Desk.tell(edit self, kind: Str, race: Str = "South") -> List<Text> {
   @send("'type':'{kind}','race':'{race}'")
 }
@@ -109,8 +113,10 @@ test "one uncounted vote isn't lost among the largest counts" {
 }
 
 // Boyd is projected in North, and Diaz leads South by 20 votes, with none left to count.
-fn close_night() -> Desk {
-  var desk = Desk.new(demo_setup())
+fn close_night(bo_role: Str = "analyst") -> Desk {
+  var demo = demo_setup()
+  demo.analysts[1].role = bo_role
+  var desk = Desk.new(demo)
   _ = desk.clock("21:00")
   _ = desk.port(2000, 8000)
   for analyst in ["Ann", "Ed"] { _ = desk.sign_off(analyst, "Boyd", "North") }
@@ -163,4 +169,60 @@ test "a recount takes a lean away, and goes on if the polls reopen" {
   expect desk.clock("19:00").has("{south_too_early} {recounting}")
   expect desk.clock("20:00").has("{south_too_close} {recounting}")
   expect desk.tell("end_recount").has(leaning)
+}
+
+test "an analyst has one confirmation in a race, which needs no margin and can be taken back" {
+  var desk = close_night()
+  expect desk.decide("Ann", "withdraw_confirmation") fails Refusal.not_allowed(:not_confirmed)
+  expect desk.confirm("Ann", "Diaz") == []
+  expect desk.confirm("Ann", "Diaz") fails Refusal.not_allowed(:already_confirmed)
+  expect desk.decide("Ann", "withdraw_sign_off") fails Refusal.not_allowed(:not_signed)
+  expect desk.confirm("Bo", "Diaz") == []
+  expect desk.decide("Ann", "withdraw_confirmation") == []
+  expect desk.races[1].confirmations.keys() == ["Bo"]
+}
+
+test "a confirmation needs someone on the roster, in a role that the race asks for" {
+  var desk = close_night(bo_role: "producer")
+  expect desk.confirm("Bo", "Diaz") fails Refusal.role_not_asked_for("producer")
+  expect desk.confirm("Zed", "Diaz") fails Refusal.unknown_analyst("Zed")
+  expect desk.decide("Zed", "withdraw_confirmation") fails Refusal.unknown_analyst("Zed")
+  expect desk.confirm("Ann", "Boyd") fails Refusal.unknown_candidate("Boyd")
+}
+
+type Doubt = polls_reopen | review | recount | more_votes | overtaken
+
+test "a confirmation lapses for good once it couldn't be given" {
+  var desk = close_night()
+  _ = desk.confirm("Ann", "Diaz")
+  doubt = each(Doubt.all)
+  (_, refusal) = match doubt {
+    :polls_reopen => (desk.clock("19:00"), Refusal.not_allowed(:polls_open))
+    :review => (desk.decide("Ed", "retract"), Refusal.not_allowed(:under_review))
+    :recount => (desk.tell("recount"), Refusal.not_allowed(:recounting))
+    :more_votes => (desk.estimate_valley(1), Refusal.not_allowed(:votes_uncounted))
+    :overtaken => (desk.valley(980, 5520, 5521), Refusal.not_allowed(:candidate_behind))
+  }
+
+  var refused: Refusal? = none
+  _ = desk.confirm("Ed", "Diaz") catch Refusal(reason) { refused = reason }
+  expect refused == refusal
+  _ = match doubt {
+    :polls_reopen => desk.clock("21:00")
+    :review => desk.decide("Ed", "end_review")
+    :recount => desk.tell("end_recount")
+    :more_votes | :overtaken => desk.valley(5500, 5520, 980)
+  }
+
+  expect desk.confirm("Ed", "Diaz") == []
+  expect desk.races[1].confirmations.keys() == ["Ed"]
+}
+
+test "a count that breaks a tie only takes away the confirmations of whoever falls behind" {
+  var desk = close_night()
+  _ = desk.confirm("Ann", "Diaz")
+  _ = desk.valley(5510, 5510, 980)
+  _ = desk.confirm("Bo", "Cruz")
+  _ = desk.valley(5509, 5511, 980)
+  expect desk.races[1].confirmations.keys() == ["Ann"]
 }

@@ -55,6 +55,13 @@ pub type Desk {
     every _, given in race.sign_offs { race.policy.sign_offs.has(given.role) }
   }
 
+  // Confirmations come from the roster too, in real roles that their race asks for.
+  claim every race in @races {
+    every analyst, given in race.confirmations {
+      @roles.get(analyst) == given.role and race.policy.sign_offs.has(given.role)
+    }
+  }
+
 spec fn fits(race: Race, ballot: Ballot) -> Bool {
   race.figures.totals.size == ballot.nominees.size
     and race.figures.counts.size == ballot.districts.size
@@ -80,6 +87,7 @@ spec fn starts_as(race: Race, given: RaceSetup, team_policy: Policy) -> Bool {
     and every total in race.figures.totals { total == 0 }
     and every baseline in race.figures.baselines { baseline == 0 }
     and race.sign_offs.is_empty()
+    and race.confirmations.is_empty()
     and not race.is_recounting
     and race.status is :too_early
 }
@@ -111,7 +119,7 @@ pub fn Desk.new(setup: Setup) -> Desk fails Problem {
 
   var ballots = List<Ballot>(), races = List<Race>(), race_numbers = Map<Text, RaceNumber>()
   for number, race in setup.races {
-    invariant every made in races { made.sign_offs.is_empty() }
+    invariant every made in races { made.sign_offs.is_empty() and made.confirmations.is_empty() }
     invariant every at, made in ballots { made.is_for(setup.races[at], setup.parties) }
     invariant every at, made in races { starts_as(made, setup.races[at], setup.policy) }
     invariant every at, made in ballots { race_numbers.get(made.name) == at }
@@ -221,6 +229,19 @@ pub fn Desk.apply(edit self, event: Event) -> List<Subject> fails Refusal {
   claim if succeeds {
     every number, was in old @races {
       effects.signers_follow(event, @ballots[number], was, @races[number])
+    }
+  }
+
+  // The same goes for their confirmation, so neither ever counts for the other.
+  claim if succeeds {
+    every number, was in old @races {
+      effects.confirmations_are_genuine(event, @ballots[number], was, @races[number])
+    }
+  }
+
+  claim if succeeds {
+    every number, was in old @races {
+      effects.confirmers_follow(event, @ballots[number], was, @races[number])
     }
   }
 
@@ -372,19 +393,18 @@ fn Desk.resolve(self, event: Event) -> Action fails Refusal {
     }
     :sign_off(signed) => {
       number = @race_number(signed.race)
-      given = SignOff {
-        role: @role(signed.analyst),
-        candidate: @ballots[number].candidate(signed.candidate),
-      }
-
-      if not @races[number].policy.sign_offs.has(given.role) {
-        fail :role_not_asked_for(given.role)
-      }
-
+      given = @approval(number, signed.analyst, signed.candidate)
       :update(number, :sign_off(signed.analyst, given))
     }
     :withdraw_sign_off(decision) =>
       :update(@decided_race(decision), :withdraw_sign_off(decision.analyst))
+    :confirm(confirmed) => {
+      number = @race_number(confirmed.race)
+      given = @approval(number, confirmed.analyst, confirmed.candidate)
+      :update(number, :confirm(confirmed.analyst, given))
+    }
+    :withdraw_confirmation(decision) =>
+      :update(@decided_race(decision), :withdraw_confirmation(decision.analyst))
     :retract(decision) => :update(@decided_race(decision), :retract)
     :end_review(decision) => :update(@decided_race(decision), :end_review)
     :recount(recount) => :update(@race_number(recount.race), :recount)
@@ -400,6 +420,13 @@ pub fn Desk.race_number(self, name: Str) -> RaceNumber fails Refusal {
 
 fn Desk.role(self, analyst: Str) -> Text fails Refusal {
   @roles.get(analyst) else fail :unknown_analyst(analyst)
+}
+
+// A sign-off or a confirmation, which has to be in a role that its race asks for.
+fn Desk.approval(self, number: RaceNumber, analyst: Str, candidate: Str) -> SignOff fails Refusal {
+  given = SignOff { role: @role(analyst), candidate: @ballots[number].candidate(candidate) }
+  if not @races[number].policy.sign_offs.has(given.role) { fail :role_not_asked_for(given.role) }
+  given
 }
 
 // Only someone on the roster can make a decision.

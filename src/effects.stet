@@ -19,6 +19,13 @@ pub spec fn is_valid(event: Event, ballot: Ballot, was: Race, roles: Map<Text, T
         nominee.name == sent.candidate and was.takes_sign_off(sent.analyst, candidate)
       }
     :withdraw_sign_off(sent) => was.sign_offs.has(sent.analyst)
+    :confirm(sent) => roles.get(sent.analyst) is some(role)
+      and was.policy.sign_offs.has(role)
+      and not was.confirmations.has(sent.analyst)
+      and any candidate, nominee in ballot.nominees {
+        nominee.name == sent.candidate and was.is_final_for(candidate)
+      }
+    :withdraw_confirmation(sent) => was.confirmations.has(sent.analyst)
     :retract(sent) => roles.has(sent.analyst) and was.status is not :under_review(_)
     :end_review(sent) => roles.has(sent.analyst) and was.status is :under_review(none)
     :recount(_) => was.polls.are_closed() and not was.is_recounting
@@ -106,6 +113,29 @@ pub spec fn signers_follow(event: Event, ballot: Ballot, was: Race, race: Race) 
       :sign_off(sent) if sent.race == ballot.name and sent.analyst == analyst => true
       :withdraw_sign_off(sent) if sent.race == ballot.name and sent.analyst == analyst => false
       else => was.sign_offs.get(analyst) is some(given) and race.upholds(given)
+    }
+  }
+}
+
+// A new confirmation only comes from its own analyst's event, for this race and that candidate.
+pub spec fn confirmations_are_genuine(event: Event, ballot: Ballot, was: Race, race: Race) -> Bool {
+  every analyst, given in race.confirmations {
+    if event is :confirm(sent) and sent.race == ballot.name and sent.analyst == analyst {
+      given.candidate < ballot.nominees.size
+        and ballot.nominees[given.candidate].name == sent.candidate
+    } else {
+      was.confirmations.get(analyst) == given
+    }
+  }
+}
+
+// A confirmation is recorded, and stands until its analyst withdraws it or it lapses.
+pub spec fn confirmers_follow(event: Event, ballot: Ballot, was: Race, race: Race) -> Bool {
+  every analyst: Text {
+    race.confirmations.has(analyst) == match event {
+      :confirm(sent) if sent.race == ballot.name and sent.analyst == analyst => true
+      :withdraw_confirmation(sent) if sent.race == ballot.name and sent.analyst == analyst => false
+      else => was.confirmations.get(analyst) is some(given) and race.is_final_for(given.candidate)
     }
   }
 }

@@ -14,6 +14,8 @@ pub type Event =
   | withdraw_sign_off(Decision)
   | retract(Decision)
   | end_review(Decision)
+  | confirm(Confirmation)
+  | withdraw_confirmation(Decision)
   | recount(Recount)
   | end_recount(Recount)
   | correction_aired(Aired)
@@ -30,6 +32,8 @@ pub spec fn Event.is_about(self, race_name: Str) -> Bool {
     :sign_off(signed) => signed.race == race_name
     :withdraw_sign_off(decision) | :retract(decision) | :end_review(decision) =>
       decision.race == race_name
+    :confirm(confirmed) => confirmed.race == race_name
+    :withdraw_confirmation(decision) => decision.race == race_name
     :recount(recount) | :end_recount(recount) => recount.race == race_name
     :correction_aired(aired) => aired.race == race_name
   }
@@ -50,6 +54,9 @@ pub data SignOff { race: Text, analyst: Text, candidate: Text }
 pub data Decision { race: Text, analyst: Text }
 pub data Recount { race: Text }
 pub data Aired { race: Text }
+
+// The analyst has seen the final, official result.
+pub data Confirmation { race: Text, analyst: Text, candidate: Text }
 
 pub type Refusal =
   | unknown_race(Text)

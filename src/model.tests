@@ -53,6 +53,7 @@ type ModelRace {
   votes_at_estimate: List<List<Int>> = [[], []],
   closes: List<Int> = [2, 1],
   signed: List<(Text, Int)> = [],
+  confirmed: List<(Text, Int)> = [],
   winner: Int? = none,
   is_under_review: Bool = false,
   is_recounting: Bool = false,
@@ -93,14 +94,22 @@ fn ModelRace.is_too_close(self, now: Int, percent: Int) -> Bool {
   @is_closed(now) and counted > 0 and 100 * counted / (counted + @left()) >= percent
 }
 
+fn ModelRace.can_confirm(self, who: Int, now: Int) -> Bool {
+  @is_closed(now) and not (@is_under_review or @is_recounting) and @left() == 0 and @lead(who) >= 0
+}
+
+fn ModelRace.has_confirmed(self, name: Str) -> Bool { @confirmed.any(given => given.0 == name) }
+
 fn ModelRace.start_review(edit self) {
   @owed = @winner.take()
   @is_under_review = true
   @signed.clear()
+  @confirmed.clear()
 }
 
 fn ModelRace.settle(edit self, now: Int) {
   @signed = @signed.filter(given => @can_keep(given.1))
+  @confirmed = @confirmed.filter(given => @can_confirm(given.1, now))
   if @winner is some(who) {
     if not (@is_closed(now) and @can_keep(who) and @is_approved(who)) { @start_review() }
     return
@@ -164,7 +173,7 @@ fn Model.step(edit self, edit rng: random.Rng) -> (Event, Bool) {
   analyst = staff[rng.below(4)]
   decision = events.Decision { race, analyst }
   edit model = @races[number]
-  match rng.below(if @runs_late { 64 } else { 60 }) {
+  match rng.below(if @runs_late { 100 } else { 60 }) {
     0 | 1 => {
       now = rng.below(8) + if rng.below(4) == 0 { 12 } else { 0 }
       (set_back, jump) = (rng.below(3) == 0, rng.below(3) == 0)
@@ -215,6 +224,21 @@ fn Model.step(edit self, edit rng: random.Rng) -> (Event, Bool) {
       (:recount(events.Recount { race }), is_accepted)
     }
     61..=63 => (:end_recount(events.Recount { race }), replace(edit model.is_recounting, false))
+    64..=66 => {
+      model.estimate(place, 0)
+      (:estimate(events.Estimate { race, district, uncounted: 0 }), true)
+    }
+    67 | 68 => {
+      is_accepted = model.has_confirmed(analyst)
+      model.confirmed.retain(given => given.0 != analyst)
+      (:withdraw_confirmation(decision), is_accepted)
+    }
+    69..=99 => {
+      who = rng.below(2)
+      is_accepted = model.can_confirm(who, @now) and not model.has_confirmed(analyst)
+      if is_accepted { model.confirmed.push((analyst, who)) }
+      (:confirm(events.Confirmation { race, analyst, candidate: "{who}" }), is_accepted)
+    }
     else => {
       who = rng.below(2)
       is_accepted =
@@ -287,7 +311,10 @@ fn run_night(take start: Model, seed: u64, steps: Int) -> Set<Text> {
     }
 
     expect is_accepted == should_be_accepted
-    for number, race in desk.races { expect race.figures.uncounted == model.races[number].left() }
+    for number, race in desk.races {
+      expect race.figures.uncounted == model.races[number].left()
+      expect race.confirmations.size == model.races[number].confirmed.size
+    }
 
     expected = model.script()
     for at, subject in desk.subjects() {

@@ -25,6 +25,8 @@ pub type Update =
   | estimate(District, uncounted: Votes)
   | sign_off(analyst: Text, SignOff)
   | withdraw_sign_off(analyst: Text)
+  | confirm(analyst: Text, SignOff)
+  | withdraw_confirmation(analyst: Text)
   | retract
   | correction_aired
   | end_review
@@ -42,6 +44,10 @@ pub table Refusal    | message: Str {
   polls_open         | "the race has polls open"
   recounting         | "the race has a recount under way"
   not_recounting     | "the race has no recount under way"
+  votes_uncounted    | "the race has uncounted votes"
+  candidate_behind   | "another candidate is ahead of that one"
+  already_confirmed  | "that analyst already has a confirmation in that race"
+  not_confirmed      | "that analyst has no confirmation to withdraw"
 }
 
 pub type Race {
@@ -49,6 +55,7 @@ pub type Race {
   pub readonly figures: Figures,
   pub readonly polls: Polls,
   pub readonly sign_offs: SignOffs,
+  pub readonly confirmations: SignOffs,  // These are counted as sign-offs are, but apart from them.
   pub readonly is_recounting: Bool,
   pub readonly status: Status,
 }
@@ -84,6 +91,19 @@ pub type Race {
   // No sign-off outlasts a review, or its candidate's lead.
   claim if @status is :under_review(_) { @sign_offs.is_empty() }
   claim every _, given in @sign_offs { margins.meets(@figures, @policy.keep, given.candidate) }
+
+  // No confirmation outlasts what it needed.
+  claim every _, given in @confirmations { @is_final_for(given.candidate) }
+
+// Whether an official result could name this candidate now. Officials may settle a tie by lot.
+pub spec fn Race.is_final_for(self, candidate: Int) -> Bool {
+  @polls.are_closed()
+    and @status is not :under_review(_)
+    and not @is_recounting
+    and @figures.uncounted == 0
+    and 0 <= candidate < @figures.totals.size
+    and every votes in @figures.totals { votes <= @figures.totals[candidate] }
+}
 
 // Whether the polls have closed, and the candidate has both the sign-offs and this margin.
 pub spec fn Race.supports(self, candidate: Candidate, margin: Margin) -> Bool {
@@ -137,6 +157,7 @@ internal spec fn Race.fits(self, update: Update) -> Bool {
     :count(district, count, _) =>
       district < @figures.counts.size and count.size == @figures.totals.size
     :estimate(district, _) => district < @figures.estimates.size
+    :confirm(_, given) => given.candidate < @figures.totals.size
     else => true
   }
 }
@@ -162,6 +183,7 @@ pub fn Race.new(
     figures,
     polls: Polls.new(closes),
     sign_offs: Map(),
+    confirmations: Map(),
     is_recounting: false,
     status: :too_early,
   }
@@ -177,6 +199,9 @@ internal fn Race.apply(edit self, update: Update) fails Refusal {
     :clock(_) | :polls_close(_, _) | :count(_, _, _) | :estimate(_, _) => true
     :sign_off(analyst, given) => (old self).takes_sign_off(analyst, given.candidate)
     :withdraw_sign_off(analyst) => (old @sign_offs).has(analyst)
+    :confirm(analyst, given) =>
+      (old self).is_final_for(given.candidate) and not (old @confirmations).has(analyst)
+    :withdraw_confirmation(analyst) => (old @confirmations).has(analyst)
     :retract => old @status is not :under_review(_)
     :correction_aired => old @status is :under_review(some(_))
     :end_review => old @status is :under_review(none)
@@ -238,6 +263,23 @@ internal fn Race.apply(edit self, update: Update) fails Refusal {
       == (update != :withdraw_sign_off(analyst) and @upholds(given))
   }
 
+  // The same goes for a confirmation, which stands for just as long as the result is final.
+  claim every analyst, given in @confirmations {
+    (old @confirmations).get(analyst) == given or update == :confirm(analyst, given)
+  }
+
+  claim if succeeds and update is :withdraw_confirmation(analyst) {
+    not @confirmations.has(analyst)
+  }
+
+  claim if succeeds and update is :confirm(analyst, given) { @confirmations.get(analyst) == given }
+  claim if succeeds {
+    every analyst, given in old @confirmations {
+      (@confirmations.get(analyst) == given)
+        == (update != :withdraw_confirmation(analyst) and @is_final_for(given.candidate))
+    }
+  }
+
   // Counts and estimates are never refused, and go to the district that they name.
   claim if update is :count(district, count, _) { succeeds and @figures.counts[district] == count }
   claim if update is :estimate(district, left) | :count(district, _, some(left)) {
@@ -295,6 +337,8 @@ internal fn Race.apply(edit self, update: Update) fails Refusal {
       @sign_offs[analyst] = given
     }
     :withdraw_sign_off(analyst) => _ = @sign_offs.swap_remove(analyst)
+    :confirm(analyst, given) => @confirmations[analyst] = given
+    :withdraw_confirmation(analyst) => _ = @confirmations.swap_remove(analyst)
     :retract => @status = :under_review(correction_for(@status, :retracted))
     :correction_aired => @status = :under_review(none)
     :end_review => @status = :too_early
@@ -308,6 +352,11 @@ internal fn Race.apply(edit self, update: Update) fails Refusal {
 
   @status = next_status(@status, @policy, @figures, @polls, @sign_offs, @is_recounting)
   if @status is :under_review(_) { @sign_offs.clear() }
+
+  // A confirmation lapses for good as soon as it couldn't be given.
+  @confirmations.retain((_, given) => {
+    why_not_final(@status, @figures, @polls, @is_recounting, given.candidate) is none
+  })
 }
 
 fn Race.refusal(self, update: Update) -> Refusal? {
@@ -318,6 +367,13 @@ fn Race.refusal(self, update: Update) -> Refusal? {
     :sign_off(_, given) if @policy.project.met_by(@figures) != given.candidate => :margin_not_met
     :sign_off(_, _) | :retract => none
     :withdraw_sign_off(analyst) => if @sign_offs.has(analyst) { none } else { :not_signed }
+    :confirm(analyst, _) if @confirmations.has(analyst) => :already_confirmed
+    :confirm(_, given) => why_not_final(@status, @figures, @polls, @is_recounting, given.candidate)
+    :withdraw_confirmation(analyst) => if @confirmations.has(analyst) {
+      none
+    } else {
+      :not_confirmed
+    }
     :correction_aired => if @status is :under_review(some(_)) { none } else { :no_correction_owed }
     :end_review => match @status {
       :under_review(none) => none
@@ -328,6 +384,22 @@ fn Race.refusal(self, update: Update) -> Refusal? {
     :recount => if @is_recounting { :recounting } else { none }
     :end_recount => if @is_recounting { none } else { :not_recounting }
   }
+}
+
+// What stops the candidate from being confirmed, if anything does.
+fn why_not_final(
+  status: Status,
+  figures: Figures,
+  polls: Polls,
+  is_recounting: Bool,
+  candidate: Candidate,
+) -> Refusal? {
+  if not polls.are_closed() { return :polls_open }
+  if status is :under_review(_) { return :under_review }
+  if is_recounting { return :recounting }
+  if figures.uncounted != 0 { return :votes_uncounted }
+  own_votes = figures.totals[candidate]
+  if figures.totals.any(votes => votes > own_votes) { :candidate_behind } else { none }
 }
 
 fn correction_for(status: Status, cause: Cause) -> Correction? {
