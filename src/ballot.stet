@@ -83,13 +83,16 @@ pub fn Ballot.count(self, votes: Map<Text, Votes>) -> List<Votes> fails Refusal 
 }
 
 pub fn Ballot.seat(self, status: Status) -> Seat {
-  require if status is :leaning(candidate) | :projected(candidate) { candidate < @nominees.size }
+  require if status is :leaning(candidate) | :projected(candidate) | :certified(candidate) {
+    candidate < @nominees.size
+  }
 
   match status {
     :too_early => :too_early
     :too_close => :too_close
     :leaning(candidate) => :leaning(@nominees[candidate].party)
     :projected(candidate) => :projected(@nominees[candidate].party)
+    :certified(candidate) => :certified(@nominees[candidate].party)
     :under_review(_) => :under_review
   }
 }

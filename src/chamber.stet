@@ -14,9 +14,15 @@ pub data Party {
 pub Party is Json
 
 // How a race counts in the tally. One that's too close or under review has no party to count for.
-pub type Seat = too_early | too_close | leaning(PartyNumber) | projected(PartyNumber) | under_review
+pub type Seat =
+  | too_early
+  | too_close
+  | leaning(PartyNumber)
+  | projected(PartyNumber)
+  | certified(PartyNumber)
+  | under_review
 
-pub data PartySeats { holdovers: Size, projected: Size, leaning: Size }
+pub data PartySeats { holdovers: Size, certified: Size = 0, projected: Size, leaning: Size }
 
 pub data Tally {
   parties: List<PartySeats>,
@@ -48,23 +54,31 @@ pub type Chamber {
   }
 
 spec fn are_called_or_too_close(seats: [Seat]) -> Bool {
-  every seat in seats { seat is :projected(_) | :too_close }
+  every seat in seats { seat is :projected(_) | :certified(_) | :too_close }
 }
 
 pub spec fn is_known(seat: Seat, parties: Int) -> Bool {
-  if seat is :leaning(party) | :projected(party) { party < parties } else { true }
+  if seat is :leaning(party) | :projected(party) | :certified(party) {
+    party < parties
+  } else {
+    true
+  }
 }
 
-// Whether the outcome holds however the seats that aren't projected turn out.
+// Whether the outcome holds however the seats that aren't projected or certified turn out.
 pub spec fn is_certain(outcome: Outcome, size: Int, parties: [Party], seats: [Seat]) -> Bool {
-  open = seats.count(seat => seat is not :projected(_))
+  open = seats.count(seat => seat is not :projected(_) | :certified(_))
   match outcome {
-    :controlled_by(number) => number < parties.size
-      and would_control(parties[number], seats.count(seat => seat == :projected(number)), size)
+    :controlled_by(number) =>
+      number < parties.size and would_control(parties[number], called_for(number, seats), size)
     :no_control => every number, party in parties {
-      not would_control(party, seats.count(seat => seat == :projected(number)) + open, size)
+      not would_control(party, called_for(number, seats) + open, size)
     }
   }
+}
+
+spec fn called_for(number: Int, seats: [Seat]) -> Int {
+  seats.count(seat => seat is :projected(party) | :certified(party) and party == number)
 }
 
 spec fn would_control(party: Party, won: Int, size: Int) -> Bool {
@@ -134,7 +148,7 @@ pub fn Chamber.correction_aired(edit self) -> Bool {
 }
 
 pub fn Chamber.tally(self) -> Tally {
-  claim result.parties.sum(row => row.holdovers + row.projected + row.leaning)
+  claim result.parties.sum(row => row.holdovers + row.certified + row.projected + row.leaning)
       + result.too_early
       + result.too_close
       + result.under_review
@@ -142,6 +156,7 @@ pub fn Chamber.tally(self) -> Tally {
   claim result.parties.size == @parties.size
   claim every number, row in result.parties {
     row.holdovers == @parties[number].holdovers
+      and row.certified == @seats.count(seat => seat == :certified(number))
       and row.projected == @seats.count(seat => seat == :projected(number))
       and row.leaning == @seats.count(seat => seat == :leaning(number))
   }
@@ -154,7 +169,7 @@ pub fn Chamber.tally(self) -> Tally {
     @parties.map(party => PartySeats { holdovers: party.holdovers, projected: 0, leaning: 0 })
   var too_early: Size = 0, too_close: Size = 0, under_review: Size = 0
   for at, seat in @seats {
-    invariant parties.sum(row => row.holdovers + row.projected + row.leaning)
+    invariant parties.sum(row => row.holdovers + row.certified + row.projected + row.leaning)
         + too_early
         + too_close
         + under_review
@@ -165,6 +180,7 @@ pub fn Chamber.tally(self) -> Tally {
       :too_close => too_close += 1
       :leaning(party) => parties[party].leaning += 1
       :projected(party) => parties[party].projected += 1
+      :certified(party) => parties[party].certified += 1
       :under_review => under_review += 1
     }
   }
@@ -192,7 +208,11 @@ fn fresh_control(size: Size, parties: [Party], seats: [Seat]) -> Control {
   }
 
   if holds(:no_control, size, parties, seats) { return :projected(:no_control) }
-  if seats.all(seat => seat is :projected(_) | :too_close) { :too_close } else { :undecided }
+  if seats.all(seat => seat is :projected(_) | :certified(_) | :too_close) {
+    :too_close
+  } else {
+    :undecided
+  }
 }
 
 fn holds(outcome: Outcome, size: Size, parties: [Party], seats: [Seat]) -> Bool {
@@ -202,7 +222,7 @@ fn holds(outcome: Outcome, size: Size, parties: [Party], seats: [Seat]) -> Bool 
     :controlled_by(number) =>
       parties.get(number) is some(party) and party.is_in_control(won_by(number, seats), size)
     :no_control => {
-      open = seats.count(seat => seat is not :projected(_))
+      open = seats.count(seat => seat is not :projected(_) | :certified(_))
       for number, party in parties {
         if party.is_in_control(won_by(number, seats) + open, size) { return false }
       }
@@ -213,7 +233,7 @@ fn holds(outcome: Outcome, size: Size, parties: [Party], seats: [Seat]) -> Bool 
 }
 
 fn won_by(party: PartyNumber, seats: [Seat]) -> Size {
-  seats.count(seat => seat == :projected(party))
+  seats.count(seat => seat == :projected(party) or seat == :certified(party))
 }
 
 fn Party.is_in_control(self, won: Int, size: Size) -> Bool {

@@ -3,7 +3,7 @@ const blue = Party { name: "Blue", holdovers: 1 }
 
 fn chamber_with(parties: [Party], seats: [Seat]) -> Chamber {
   require every seat in seats {
-    if seat is :leaning(party) | :projected(party) { party < parties.size }
+    if seat is :leaning(party) | :projected(party) | :certified(party) { party < parties.size }
   }
 
   size = parties.sum(party => party.holdovers) + seats.size
@@ -73,4 +73,22 @@ test "a correction about control is aired before control is too close" {
   expect chamber.control == :correction_owed(:controlled_by(0))
   expect chamber.correction_aired()
   expect chamber.control == :too_close
+}
+
+test "a certified seat has its own category, and counts for control as a projected one does" {
+  expect chamber_with([red, blue], [:certified(1), :projected(1), :too_close]).tally() == Tally {
+    parties: [
+      PartySeats { holdovers: 1, certified: 0, projected: 0, leaning: 0 },
+      PartySeats { holdovers: 1, certified: 1, projected: 1, leaning: 0 },
+    ],
+    too_early: 0,
+    too_close: 1,
+    under_review: 0,
+  }
+
+  expect chamber_with([red, blue], [:certified(1), :projected(1)]).control
+    == :projected(:controlled_by(1))
+  expect chamber_with([red, blue], [:certified(0), :projected(1)]).control
+    == :projected(:no_control)
+  expect chamber_with([red, blue], [:certified(0), :too_close]).control == :too_close
 }

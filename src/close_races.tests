@@ -14,6 +14,7 @@ const control_too_early = "It is too early to say who will control the Senate."
 const control_too_close = "Control of the Senate is too close to call."
 const recounting = "A recount is under way."
 const meadow_controls = "We project that Meadow will control the Senate."
+const diaz_has_won = "Diaz (Meadow) has won South. The result is certified."
 const seats = "Seats in the Senate, held over or projected:"
 
 // Feeds one line, given as its members with ' for ". Returns the words of each subject it changed.
@@ -225,4 +226,111 @@ test "a count that breaks a tie only takes away the confirmations of whoever fal
   _ = desk.confirm("Bo", "Cruz")
   _ = desk.valley(5509, 5511, 980)
   expect desk.races[1].confirmations.keys() == ["Ann"]
+}
+
+fn certified_night() -> Desk {
+  var desk = close_night()
+  for analyst in ["Ann", "Bo", "Ed"] { _ = desk.confirm(analyst, "Diaz") }
+  desk
+}
+
+test "a race is certified once each role has confirmed its winner" {
+  var desk = close_night()
+  for analyst in ["Ann", "Bo"] { expect desk.confirm(analyst, "Diaz") == [] }
+  expect desk.confirm("Ed", "Cruz") fails Refusal.not_allowed(:candidate_behind)
+  expect desk.confirm("Ed", "Diaz")
+    == [diaz_has_won, "{seats} Harbor 2, Meadow 3, Independent 0. Total: 5.", meadow_controls]
+}
+
+test "a certified race refuses every line but a retraction" {
+  var desk = certified_night()
+  line = each(
+    "'count','district':'Valley','votes':\{'Cruz':9,'Diaz':0,'Eng':0}",
+    "'estimate','district':'Valley','uncounted':0",
+    "'polls_close','district':'Valley','at':'2026-11-03T22:00:00-05:00'",
+    "'recount'",
+    "'end_recount'",
+    "'confirm','analyst':'Bo','candidate':'Diaz'",
+    "'withdraw_confirmation','analyst':'Bo'",
+    "'sign_off','analyst':'Bo','candidate':'Diaz'",
+    "'withdraw_sign_off','analyst':'Bo'",
+    "'end_review','analyst':'Bo'",
+    "'correction_aired'",
+  )
+  expect desk.send("'race':'South','type':{line}") fails Refusal.not_allowed(:certified)
+  expect desk.south() == diaz_has_won
+}
+
+test "retracting a certified result owes a correction, and its confirmations are gone" {
+  var desk = certified_night()
+  expect desk.decide("Ed", "retract") == [
+    "Earlier we reported that Diaz (Meadow) had won South. We have withdrawn that report, because our decision desk called for a review.",
+    "South is under review, and counts for no party.",
+    "{seats} Harbor 2, Meadow 2, Independent 0. Under review: 1. Total: 5.",
+    "Earlier we projected that Meadow would control the Senate. We have withdrawn that projection, because a race that it relied on went under review.",
+    "Control of the Senate is under review.",
+  ]
+
+  _ = desk.tell("correction_aired")
+  _ = desk.send("'type':'control_correction_aired'")
+  _ = desk.decide("Ed", "end_review")
+  expect desk.confirm("Ed", "Diaz") == []
+  expect desk.south() == south_too_close and desk.control() == control_too_close
+}
+
+test "a shortfall of one vote means that the result has to be confirmed again" {
+  var desk = close_night()
+  _ = desk.confirm("Ann", "Diaz")
+  _ = desk.valley(5500, 5520, 979, uncounted: none)
+  expect desk.south() == south_too_early and desk.control() == control_too_early
+  expect desk.confirm("Ed", "Diaz") fails Refusal.not_allowed(:votes_uncounted)
+  expect desk.valley(5500, 5520, 980).has(south_too_close)
+  expect desk.confirm("Ed", "Diaz") == []
+  expect desk.confirm("Ann", "Diaz").has(diaz_has_won)
+}
+
+test "a tie can be certified, and the result stands until its own polls reopen" {
+  var desk = close_night()
+  _ = desk.valley(5510, 5510, 980)
+  expect desk.confirm("Ann", "Cruz") == []
+  expect desk.confirm("Ed", "Diaz") == []
+  expect desk.confirm("Ed", "Cruz") fails Refusal.not_allowed(:already_confirmed)
+  expect desk.decide("Ed", "withdraw_confirmation") == []
+  expect desk.confirm("Ed", "Cruz") == [
+    "Cruz (Harbor) has won South. The result is certified.",
+    "{seats} Harbor 3, Meadow 2, Independent 0. Total: 5.",
+    "We project that Harbor will control the Senate.",
+  ]
+
+  var still_closed = copy desk
+  _ = still_closed.clock("20:00")
+  expect still_closed.south() == desk.south()
+  expect desk.clock("19:00").filter(line => line.starts_with("Earlier")) == [
+    "Earlier we projected that Boyd (Meadow) would win North. We have withdrawn that projection, because voting there had not ended.",
+    "Earlier we reported that Cruz (Harbor) had won South. We have withdrawn that report, because voting there had not ended.",
+    "Earlier we projected that Harbor would control the Senate. We have withdrawn that projection, because a race that it relied on went under review.",
+  ]
+}
+
+test "certifying a projection owes no correction, and moves its seat in the tally" {
+  var desk = close_night()
+  _ = desk.tell("recount")
+  _ = desk.valley(5000, 6020, 980)
+  for analyst in ["Ann", "Ed"] { _ = desk.sign_off(analyst, "Diaz") }
+  expect desk.confirm("Ann", "Diaz") fails Refusal.not_allowed(:recounting)
+  expect desk.tell("end_recount").has(meadow_controls)
+
+  expect desk.confirm("Ann", "Diaz") == []
+  expect desk.confirm("Ed", "Diaz")
+    == [diaz_has_won, "{seats} Harbor 2, Meadow 3, Independent 0. Total: 5."]
+  meadow = desk.chamber.tally().parties[1]
+  expect (meadow.certified, meadow.projected) == (1, 1)
+}
+
+test "confirmations and sign-offs never count for each other" {
+  var desk = close_night()
+  _ = desk.valley(5000, 6020, 980)
+  expect desk.sign_off("Ann", "Diaz") == []
+  expect desk.confirm("Ed", "Diaz") == []
+  expect desk.sign_off("Bo", "Diaz") == []
 }

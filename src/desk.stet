@@ -74,6 +74,7 @@ spec fn counts_as(ballot: Ballot, status: Status, seat: Seat) -> Bool {
     :too_close => seat is :too_close
     :leaning(leader) => seat is :leaning(party) and ballot.nominees.get(leader)?.party == party
     :projected(winner) => seat is :projected(party) and ballot.nominees.get(winner)?.party == party
+    :certified(winner) => seat is :certified(party) and ballot.nominees.get(winner)?.party == party
     :under_review(_) => seat is :under_review
   }
 }
@@ -271,11 +272,24 @@ pub fn Desk.apply(edit self, event: Event) -> List<Subject> fails Refusal {
   claim every number, was in old @races {
     status = @races[number].status
     match was.status {
-      :projected(winner) =>
-        status == was.status or (status is :under_review(some(owed)) and owed.candidate == winner)
+      :projected(winner) => status == was.status
+        or status == :certified(winner)
+        or (status is :under_review(some(owed)) and owed.candidate == winner)
       :under_review(some(_)) => status == was.status
         or (event is :correction_aired(aired) and aired.race == @ballots[number].name)
       else => true
+    }
+  }
+
+  // A certified race keeps its figures, and keeps its winner unless a correction is owed for them.
+  claim every number, was in old @races {
+    race = @races[number]
+    if was.status is :certified(winner) {
+      identical(race.figures, was.figures)
+        and (race.status == was.status
+          or (race.status is :under_review(some(owed))
+            and owed.candidate == winner
+            and owed.was_certified))
     }
   }
 

@@ -8,6 +8,7 @@ import ./race { Race, Ruling }
 
 // Whether an event that names this race has to be accepted.
 pub spec fn is_valid(event: Event, ballot: Ballot, was: Race, roles: Map<Text, Text>) -> Bool {
+  if was.status is :certified(_) and event is not :retract(_) { return false }
   match event {
     :polls_close(sent) => ballot.districts.get(sent.district) is some(district)
       and (sent.earlier or sent.at >= was.polls.closes[district])
@@ -150,6 +151,7 @@ pub spec fn recount_follows(event: Event, ballot: Ballot, was: Race, race: Race)
 
 pub spec fn status_follows(event: Event, ballot: Ballot, was: Race, race: Race) -> Bool {
   ruling: Ruling? = match event {
+    :confirm(sent) if sent.race == ballot.name => :confirm
     :retract(sent) if sent.race == ballot.name => :retract
     :correction_aired(sent) if sent.race == ballot.name => :correction_aired
     :end_review(sent) if sent.race == ballot.name => :end_review

@@ -55,9 +55,11 @@ type ModelRace {
   signed: List<(Text, Int)> = [],
   confirmed: List<(Text, Int)> = [],
   winner: Int? = none,
+  is_certified: Bool = false,
   is_under_review: Bool = false,
   is_recounting: Bool = false,
   owed: Int? = none,
+  was_certified: Bool = false,
 }
 
 fn ModelRace.left(self) -> Int {
@@ -102,6 +104,7 @@ fn ModelRace.has_confirmed(self, name: Str) -> Bool { @confirmed.any(given => gi
 
 fn ModelRace.start_review(edit self) {
   @owed = @winner.take()
+  @was_certified = replace(edit @is_certified, false)
   @is_under_review = true
   @signed.clear()
   @confirmed.clear()
@@ -110,8 +113,16 @@ fn ModelRace.start_review(edit self) {
 fn ModelRace.settle(edit self, now: Int) {
   @signed = @signed.filter(given => @can_keep(given.1))
   @confirmed = @confirmed.filter(given => @can_confirm(given.1, now))
+  for who in 0..2 {
+    if @confirmed.has(("Ed", who)) and @confirmed.count(given => given.1 == who) >= 3 {
+      @winner = who
+      @is_certified = true
+    }
+  }
+
   if @winner is some(who) {
-    if not (@is_closed(now) and @can_keep(who) and @is_approved(who)) { @start_review() }
+    is_backed = @is_certified or (@can_keep(who) and @is_approved(who))
+    if not (@is_closed(now) and is_backed) { @start_review() }
     return
   }
 
@@ -167,6 +178,17 @@ fn Model.settle(edit self) {
 // Draws an event and applies it to the model. Returns it, and whether it should be accepted.
 fn Model.step(edit self, edit rng: random.Rng) -> (Event, Bool) {
   number = rng.below(3)
+  before = @races[number]
+  (event, is_accepted) = @step_in(number, edit rng)
+  if before.is_certified and event is not :clock(_) | :control_correction_aired | :retract(_) {
+    @races[number] = before
+    return (event, false)
+  }
+
+  (event, is_accepted)
+}
+
+fn Model.step_in(edit self, number: Int, edit rng: random.Rng) -> (Event, Bool) {
   place = rng.below(2)
   race = "{number}"
   district = "{place}"
@@ -249,14 +271,18 @@ fn Model.step(edit self, edit rng: random.Rng) -> (Event, Bool) {
   }
 }
 
-// Each subject's permitted wording, and what its correction has to say was projected.
+// Each subject's permitted wording, and what its correction has to say was claimed.
 fn Model.script(self) -> List<(Text, Text?)> {
   var script = List<(Text, Text?)>(), held = [1, 0], leans = [0, 0]
   var early = 0, close = 0, reviewed = 0
   for number, race in @races {
     var words = if race.winner is some(who) {
       held[who] += 1
-      "We project that {who} ({parties[who]}) will win {number}."
+      if race.is_certified {
+        "{who} ({parties[who]}) has won {number}. The result is certified."
+      } else {
+        "We project that {who} ({parties[who]}) will win {number}."
+      }
     } else if race.is_under_review {
       reviewed += 1
       "{number} is under review, and counts for no party."
@@ -272,7 +298,8 @@ fn Model.script(self) -> List<(Text, Text?)> {
     }
 
     if race.is_recounting { words.add(" A recount is under way.") }
-    script.push((words, race.owed.map(who => "that {who} ({parties[who]}) would win {number}.")))
+    verb = if race.was_certified { "had won" } else { "would win" }
+    script.push((words, race.owed.map(who => "that {who} ({parties[who]}) {verb} {number}.")))
   }
 
   var tally = "Seats in it, held over or projected: Red {held[0]}, Blue {held[1]}."
@@ -300,6 +327,7 @@ fn Model.script(self) -> List<(Text, Text?)> {
 fn run_night(take start: Model, seed: u64, steps: Int) -> Set<Text> {
   var desk = new_desk(start), model = start, rng = random.new(seed), said = Set<Text>()
   for _ in 0..steps {
+    certified_before = model.races.count(race => race.is_certified)
     (event, should_be_accepted) = model.step(edit rng)
     model.settle()
 
@@ -316,6 +344,8 @@ fn run_night(take start: Model, seed: u64, steps: Int) -> Set<Text> {
       expect race.confirmations.size == model.races[number].confirmed.size
     }
 
+    // Certifying a projected seat changes the tally, but not its words.
+    has_moved_seat = model.races.count(race => race.is_certified) != certified_before
     expected = model.script()
     for at, subject in desk.subjects() {
       words = wording.about(desk, subject)
@@ -323,7 +353,7 @@ fn run_night(take start: Model, seed: u64, steps: Int) -> Set<Text> {
       expect words.permitted == permitted
       expect (words.correction is none) == (withdrawn is none)
       expect (words.correction else "").contains(withdrawn else "")
-      expect changed.has(subject) == (words != before[at])
+      expect changed.has(subject) == (words != before[at] or (subject is :tally and has_moved_seat))
       said.add(words.correction else words.permitted)
     }
   }
@@ -366,6 +396,22 @@ test "a long night reaches every outcome, and every cause of a correction" {
     "had not ended",
     "lost the approval",
     "called for a review",
+  ] {
+    expect said.any(line => line.contains(phrase))
+  }
+}
+
+test "a long night that runs late reaches each of the words for recounts and certified results" {
+  said = run_night(Model { runs_late: true }, 1, 30_000)
+  for phrase in [
+    "too early to call. A recount",
+    "too close to call. A recount",
+    "will win 0. A recount",
+    "no party. A recount",
+    "(Red) has won",
+    "(Blue) has won",
+    "that report, because voting there",
+    "that report, because our decision desk",
   ] {
     expect said.any(line => line.contains(phrase))
   }

@@ -1,4 +1,5 @@
-// One race, and how it moves among too early, too close, leaning, projected and under review.
+// One race, and how it moves among too early, too close, leaning, projected, certified and under
+// review.
 import ./figures { Candidate, District, Figures, Votes }
 import ./margins { Margin }
 import ./policy { Policy, SignOff, SignOffs }
@@ -9,12 +10,13 @@ pub type Status =
   | too_close
   | leaning(Candidate)
   | projected(Candidate)
+  | certified(Candidate)
   | under_review(owed: Correction?)
 
 pub spec fn Status.is_uncalled(self) -> Bool { self is :too_early | :too_close | :leaning(_) }
 
-// A projection that was withdrawn, which viewers haven't been told about yet.
-pub data Correction { candidate: Candidate, cause: Cause }
+// A projection or a certified result that was withdrawn, which viewers haven't been told about yet.
+pub data Correction { candidate: Candidate, cause: Cause, was_certified: Bool = false }
 
 pub type Cause = votes_changed | polls_open | sign_off_withdrawn | retracted
 
@@ -48,6 +50,7 @@ pub table Refusal    | message: Str {
   candidate_behind   | "another candidate is ahead of that one"
   already_confirmed  | "that analyst already has a confirmation in that race"
   not_confirmed      | "that analyst has no confirmation to withdraw"
+  certified          | "the race is certified, and can only be retracted"
 }
 
 pub type Race {
@@ -66,6 +69,12 @@ pub type Race {
     @polls.are_closed()
       and @policy.is_signed_off(@sign_offs, winner)
       and margins.meets(@figures, @policy.keep, winner)
+  }
+
+  // A race is certified exactly when a candidate has the required confirmations.
+  claim if @status is :certified(winner) { @is_final_for(winner) }
+  claim every candidate: Candidate {
+    (@status == :certified(candidate)) == @policy.is_signed_off(@confirmations, candidate)
   }
 
   // With no lean or projection, it's too close exactly when its polls have closed, and it has a
@@ -117,17 +126,22 @@ pub spec fn Race.supports(self, candidate: Candidate, margin: Margin) -> Bool {
 internal spec fn Race.follows(self, before: Status, ruling: Ruling?) -> Bool {
   match (before, ruling) {
     (:too_early | :too_close | :leaning(_), some(:retract)) => @status is :under_review(none)
+    (:too_early | :too_close | :leaning(_), some(:confirm)) if @status is :certified(_) => true
     (:too_early | :too_close | :leaning(_), _) => @status is not :under_review(_)
       and every candidate: Candidate {
         (@status == :projected(candidate))
           == (not @is_recounting and @supports(candidate, @policy.project))
       }
-    (:projected(winner), some(:retract)) => @owes(winner, :retracted)
+    (:projected(_), some(:retract)) => @owes(before, :retracted)
+    (:projected(winner), some(:confirm)) if @status is :certified(confirmed) => confirmed == winner
     (:projected(winner), _) if @supports(winner, @policy.keep) => @status == before
-    (:projected(winner), _) if not @polls.are_closed() => @owes(winner, :polls_open)
+    (:projected(_), _) if not @polls.are_closed() => @owes(before, :polls_open)
     (:projected(winner), _) if not margins.meets(@figures, @policy.keep, winner) =>
-      @owes(winner, :votes_changed)
-    (:projected(winner), _) => @owes(winner, :sign_off_withdrawn)
+      @owes(before, :votes_changed)
+    (:projected(_), _) => @owes(before, :sign_off_withdrawn)
+    (:certified(_), some(:retract)) => @owes(before, :retracted)
+    (:certified(_), _) if @polls.are_closed() => @status == before
+    (:certified(_), _) => @owes(before, :polls_open)
     (:under_review(some(_)), some(:correction_aired)) => @status is :under_review(none)
     (:under_review(none), some(:end_review)) => @status.is_uncalled()
     (:under_review(_), _) => @status == before
@@ -135,10 +149,11 @@ internal spec fn Race.follows(self, before: Status, ruling: Ruling?) -> Bool {
 }
 
 // The updates that move a race by themselves, whatever its votes and sign-offs are.
-pub spec type Ruling = retract | correction_aired | end_review
+pub spec type Ruling = confirm | retract | correction_aired | end_review
 
 spec fn ruling_in(update: Update) -> Ruling? {
   match update {
+    :confirm(_, _) => :confirm
     :retract => :retract
     :correction_aired => :correction_aired
     :end_review => :end_review
@@ -146,8 +161,12 @@ spec fn ruling_in(update: Update) -> Ruling? {
   }
 }
 
-spec fn Race.owes(self, candidate: Candidate, cause: Cause) -> Bool {
-  @status is :under_review(some(owed)) and owed.candidate == candidate and owed.cause == cause
+// Whether a correction is owed for just this projection or certified result.
+spec fn Race.owes(self, withdrawn: Status, cause: Cause) -> Bool {
+  :under_review(some(owed)) = @status else return false
+  owed.cause == cause
+    and withdrawn
+      == if owed.was_certified { :certified(owed.candidate) } else { :projected(owed.candidate) }
 }
 
 // Whether the update is for one of the race's districts, with a figure for each of its candidates.
@@ -196,7 +215,9 @@ internal fn Race.apply(edit self, update: Update) fails Refusal {
   claim identical(@policy, old @policy)
   claim if succeeds { @follows(old @status, ruling_in(update)) }
   claim succeeds == match update {
-    :clock(_) | :polls_close(_, _) | :count(_, _, _) | :estimate(_, _) => true
+    :clock(_) => true
+    _ if old @status is :certified(_) => update is :retract
+    :polls_close(_, _) | :count(_, _, _) | :estimate(_, _) => true
     :sign_off(analyst, given) => (old self).takes_sign_off(analyst, given.candidate)
     :withdraw_sign_off(analyst) => (old @sign_offs).has(analyst)
     :confirm(analyst, given) =>
@@ -209,9 +230,10 @@ internal fn Race.apply(edit self, update: Update) fails Refusal {
     :end_recount => old @is_recounting
   }
 
-  // A projection stands or becomes a correction, which stays owed until it's aired.
+  // A projection stands, is certified or becomes a correction, which stays owed until it's aired.
   claim if old @status is :projected(winner) {
     @status == :projected(winner)
+      or @status == :certified(winner)
       or (@status is :under_review(some(owed)) and owed.candidate == winner)
   }
 
@@ -221,7 +243,7 @@ internal fn Race.apply(edit self, update: Update) fails Refusal {
 
   // Nothing else makes a correction owed, and only an analyst ends a review.
   claim if @status is :under_review(some(_)) {
-    old @status is :projected(_) or @status == old @status
+    old @status is :projected(_) | :certified(_) or @status == old @status
   }
 
   claim if old @status is :under_review(_) and update is not :end_review {
@@ -232,7 +254,10 @@ internal fn Race.apply(edit self, update: Update) fails Refusal {
 
   // Outside a review or a recount, a race is newly projected exactly when it has all that a
   // projection needs.
-  claim if succeeds and (old @status).is_uncalled() and update is not :retract {
+  claim if succeeds
+      and (old @status).is_uncalled()
+      and update is not :retract
+      and @status is not :certified(_) {
     every candidate: Candidate {
       (@status == :projected(candidate))
         == (@polls.are_closed()
@@ -256,11 +281,11 @@ internal fn Race.apply(edit self, update: Update) fails Refusal {
   }
 
   // A sign-off that's withdrawn is gone, and any other stands for just as long as it's upheld.
-  claim if update is :withdraw_sign_off(analyst) { not @sign_offs.has(analyst) }
+  claim if succeeds and update is :withdraw_sign_off(analyst) { not @sign_offs.has(analyst) }
   claim if succeeds and update is :sign_off(analyst, given) { @sign_offs.get(analyst) == given }
   claim every analyst, given in old @sign_offs {
     (@sign_offs.get(analyst) == given)
-      == (update != :withdraw_sign_off(analyst) and @upholds(given))
+      == ((fails or update != :withdraw_sign_off(analyst)) and @upholds(given))
   }
 
   // The same goes for a confirmation, which stands for just as long as the result is final.
@@ -280,10 +305,10 @@ internal fn Race.apply(edit self, update: Update) fails Refusal {
     }
   }
 
-  // Counts and estimates are never refused, and go to the district that they name.
-  claim if update is :count(district, count, _) { succeeds and @figures.counts[district] == count }
-  claim if update is :estimate(district, left) | :count(district, _, some(left)) {
-    succeeds and @figures.estimates[district] == left
+  // Counts and estimates go to the district that they name.
+  claim if succeeds and update is :count(district, count, _) { @figures.counts[district] == count }
+  claim if succeeds and update is :estimate(district, left) | :count(district, _, some(left)) {
+    @figures.estimates[district] == left
   }
 
   claim if update is :clock(now) {
@@ -313,7 +338,7 @@ internal fn Race.apply(edit self, update: Update) fails Refusal {
 
   claim every district, close in @polls.closes {
     close
-      == if update is :polls_close(named, moved) and named == district {
+      == if succeeds and update is :polls_close(named, moved) and named == district {
         moved
       } else {
         (old @polls.closes)[district]
@@ -337,7 +362,12 @@ internal fn Race.apply(edit self, update: Update) fails Refusal {
       @sign_offs[analyst] = given
     }
     :withdraw_sign_off(analyst) => _ = @sign_offs.swap_remove(analyst)
-    :confirm(analyst, given) => @confirmations[analyst] = given
+    :confirm(analyst, given) => {
+      @confirmations[analyst] = given
+      if @policy.is_signed_off(@confirmations, given.candidate) {
+        @status = :certified(given.candidate)
+      }
+    }
     :withdraw_confirmation(analyst) => _ = @confirmations.swap_remove(analyst)
     :retract => @status = :under_review(correction_for(@status, :retracted))
     :correction_aired => @status = :under_review(none)
@@ -361,7 +391,9 @@ internal fn Race.apply(edit self, update: Update) fails Refusal {
 
 fn Race.refusal(self, update: Update) -> Refusal? {
   match update {
-    :clock(_) | :polls_close(_, _) | :count(_, _, _) | :estimate(_, _) => none
+    :clock(_) => none
+    _ if @status is :certified(_) and update is not :retract => :certified
+    :polls_close(_, _) | :count(_, _, _) | :estimate(_, _) => none
     :sign_off(_, _) | :retract if @status is :under_review(_) => :under_review
     :sign_off(analyst, _) if @sign_offs.has(analyst) => :already_signed
     :sign_off(_, given) if @policy.project.met_by(@figures) != given.candidate => :margin_not_met
@@ -378,7 +410,7 @@ fn Race.refusal(self, update: Update) -> Refusal? {
     :end_review => match @status {
       :under_review(none) => none
       :under_review(some(_)) => :correction_owed
-      :too_early | :too_close | :leaning(_) | :projected(_) => :not_under_review
+      :too_early | :too_close | :leaning(_) | :projected(_) | :certified(_) => :not_under_review
     }
     :recount if not @polls.are_closed() => :polls_open
     :recount => if @is_recounting { :recounting } else { none }
@@ -403,7 +435,8 @@ fn why_not_final(
 }
 
 fn correction_for(status: Status, cause: Cause) -> Correction? {
-  if status is :projected(candidate) { Correction { candidate, cause } } else { none }
+  :projected(candidate) | :certified(candidate) = status else return none
+  Correction { candidate, cause, was_certified: status is :certified(_) }
 }
 
 fn next_status(
@@ -416,6 +449,8 @@ fn next_status(
 ) -> Status {
   match status {
     :under_review(_) => status
+    :certified(_) if polls.are_closed() => status
+    :certified(_) => :under_review(correction_for(status, :polls_open))
     :projected(winner) => {
       cause: Cause = if not polls.are_closed() {
         :polls_open

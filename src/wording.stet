@@ -49,7 +49,17 @@ pub fn about(desk: Desk, subject: Subject) -> Wording {
       == "We project that {nominee.name} ({party.name}) will win {ballot.name}.{ending}"
   }
 
-  // So do the words for a lean, which say that it isn't a projection, and for a correction.
+  // Only a certified race's words say that someone has won.
+  claim if subject is :race(number) and desk.races[number].status is :certified(winner) {
+    ballot = desk.ballots[number]
+    nominee = ballot.nominees[winner]
+    party = desk.chamber.parties[nominee.party]
+    result.permitted
+      == "{nominee.name} ({party.name}) has won {ballot.name}. The result is certified."
+  }
+
+  // The words for a lean say that it isn't a projection. They and a correction name the right
+  // person.
   claim if subject is :race(number) and desk.races[number].status is :leaning(leader) {
     ballot = desk.ballots[number]
     nominee = ballot.nominees[leader]
@@ -62,9 +72,13 @@ pub fn about(desk: Desk, subject: Subject) -> Wording {
     ballot = desk.ballots[number]
     nominee = ballot.nominees[owed.candidate]
     party = desk.chamber.parties[nominee.party]
-    claimed = "{nominee.name} ({party.name}) would win {ballot.name}"
+    named = "{nominee.name} ({party.name})"
     result.correction
-      == "Earlier we projected that {claimed}. We have withdrawn that projection, because {reason(owed.cause)}."
+      == if owed.was_certified {
+        "Earlier we reported that {named} had won {ballot.name}. We have withdrawn that report, because {reason(owed.cause)}."
+      } else {
+        "Earlier we projected that {named} would win {ballot.name}. We have withdrawn that projection, because {reason(owed.cause)}."
+      }
   }
 
   // The words only give control to a party while it's projected to have it.
@@ -99,11 +113,19 @@ fn about_race(desk: Desk, number: RaceNumber) -> Wording {
     :projected(winner) => Wording {
       permitted: "We project that {title(ballot, parties, winner)} will win {ballot.name}.",
     }
+    :certified(winner) => Wording {
+      permitted: "{title(ballot, parties, winner)} has won {ballot.name}. The result is certified.",
+    }
     :under_review(owed) => Wording {
       permitted: "{ballot.name} is under review, and counts for no party.",
       correction: owed.map(correction => {
-        claimed = "{title(ballot, parties, correction.candidate)} would win {ballot.name}"
-        withdrawal(claimed, reason(correction.cause))
+        named = title(ballot, parties, correction.candidate)
+        because = reason(correction.cause)
+        if correction.was_certified {
+          "Earlier we reported that {named} had won {ballot.name}. We have withdrawn that report, because {because}."
+        } else {
+          withdrawal("{named} would win {ballot.name}", because)
+        }
       }),
     }
   }
@@ -159,7 +181,7 @@ fn tally_text(desk: Desk) -> Text {
   var held = List<Text>(), leaning = List<Text>()
   for number, seats in tally.parties {
     party = desk.chamber.parties[number].name
-    held.push("{party} {seats.holdovers + seats.projected}")
+    held.push("{party} {seats.holdovers + seats.certified + seats.projected}")
     if seats.leaning > 0 { leaning.push("{party} {seats.leaning}") }
   }
 
