@@ -53,7 +53,7 @@ fn follow(edit desk: Desk, feed: cli.File?) -> u8 {
   reader = io.reader_or_stdin(feed?.path())
   print_script("At the start", desk, desk.subjects())
 
-  var exit_code: u8 = 0, line_number = 0
+  var exit_code: u8 = 0, line_number = 0, tally_words = calldesk.about(desk, :tally)
   reader.each_line(line => {
     line_number += 1
     if line.trim().is_empty() { return }
@@ -65,18 +65,28 @@ fn follow(edit desk: Desk, feed: cli.File?) -> u8 {
       return
     }
 
-    if not changed.is_empty() { print_script("After line {line_number}", desk, changed) }
+    // Certifying a projected race changes the tally, but gives presenters nothing new to say of it.
+    var repeated: Subject? = none
+    if changed.has(:tally) {
+      previous = replace(edit tally_words, calldesk.about(desk, :tally))
+      if previous == tally_words { repeated = :tally }
+    }
+
+    if not changed.is_empty() {
+      print_script("After line {line_number}", desk, changed, repeated)
+    }
   })
 
   print_script("At the end", desk, desk.subjects())
   exit_code
 }
 
-fn print_script(heading: Str, desk: Desk, subjects: [Subject]) {
+fn print_script(heading: Str, desk: Desk, subjects: [Subject], skipped: Subject? = none) {
   claim if succeeds { io.write_stdout returned _ }
 
   var script = "== {heading}\n"
   for subject in subjects {
+    if subject == skipped { continue }
     words = calldesk.about(desk, subject)
     if words.correction is some(correction) { script.add("CORRECTION OWED: {correction}\n") }
     script.add("{words.permitted}\n")

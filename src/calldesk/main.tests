@@ -72,6 +72,16 @@ test "a correction that wasn't aired is still owed at the end" with scenarios {
   })
 }
 
+test "certifying a projected race prints no tally, since its words are the same" with scenarios {
+  confirm = `{"type":"confirm","race":"North","analyst":"Ann","candidate":"Boyd"}`
+  with_tool(() => {
+    run = run_command("setup", input: "{night}{confirm}\n{confirm.replace("Ann", "Ed")}\n")
+    expect run.stdout.contains(
+      "== After line 18\nBoyd (Meadow) has won North. The result is certified.\n== At the end"
+    )
+  })
+}
+
 test "it stops, and says why, when the script's reader goes away" with scenarios {
   with_tool(() => {
     command = start_command("setup")
