@@ -48,3 +48,24 @@ sed -n '/^== At the end/,$p' out > ending
 grep -qxF 'Seats in the House, held over or projected: Red 320, Blue 320. Under review: 10. Total: 650.' ending
 grep -qF 'Earlier we projected that Red would control the House.' ending
 test "$(grep -c '^CORRECTION OWED' ending)" = 11
+
+# The same night runs late. The reviews end, and every race is recounted and then certified.
+awk 'BEGIN {
+  print "{\"type\":\"control_correction_aired\"}"
+  for (race = 0; race < 650; race++) {
+    if (race < 10) {
+      printf "{\"type\":\"correction_aired\",\"race\":\"R%d\"}\n", race
+      printf "{\"type\":\"end_review\",\"race\":\"R%d\",\"analyst\":\"Ed\"}\n", race
+    }
+    printf "{\"type\":\"recount\",\"race\":\"R%d\"}\n", race
+    printf "{\"type\":\"end_recount\",\"race\":\"R%d\"}\n", race
+    printf "{\"type\":\"confirm\",\"race\":\"R%d\",\"analyst\":\"Ed\",", race
+    printf "\"candidate\":\"%s\"}\n", race < 330 ? "A" : "B"
+  }
+}' >> feed.jsonl
+
+./calldesk setup.json feed.jsonl > out
+sed -n '/^== At the end/,$p' out > ending
+grep -qxF 'Seats in the House, held over or projected: Red 330, Blue 320. Total: 650.' ending
+grep -qxF 'We project that Red will control the House.' ending
+test "$(grep -c 'The result is certified.$' ending)" = 650

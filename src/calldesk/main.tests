@@ -4,6 +4,8 @@ import ../samples { demo_setup_json }
 
 const night: Str = embed "../../demo/night.jsonl"
 const script: Str = embed "../../demo/script.txt"
+const close_night: Str = embed "../../demo/close-night.jsonl"
+const close_script: Str = embed "../../demo/close-script.txt"
 
 fn with_tool(scene: fn()) {
   scenarios.run(main, autostart: false, () => {
@@ -18,6 +20,37 @@ test "the demo's night, from a file or from standard input" with scenarios {
     expect run_command("setup night") == CommandResult { stdout: script }
     expect run_command("setup", input: night.replace("\n", "\r\n") + "\n \n")
       == CommandResult { stdout: script }
+  })
+}
+
+test "the demo's close night" with scenarios {
+  with_tool(() => {
+    expect run_command("setup", input: close_night) == CommandResult { stdout: close_script }
+  })
+}
+
+// One of the close night's lines, sent after another.
+table Mistimed  | line: Int | follows: Int | reason: Str {
+  early_recount | 12        | 0            | "the race has polls open"
+  uncounted     | 8         | 5            | "the race has uncounted votes"
+  behind        | 15        | 9            | "another candidate is ahead of that one"
+  twice         | 10        | 10           | "that analyst already has a confirmation in that race"
+  withdrawn     | 11        | 11           | "that analyst has no confirmation to withdraw"
+  in_recount    | 15        | 13           | "the race has a recount under way"
+  no_recount    | 14        | 14           | "the race has no recount under way"
+  stale_count   | 5         | 16           | "the race is certified, and can only be retracted"
+}
+
+test "a refused recount, confirmation or stale count says which condition failed" with scenarios {
+  slip = each(Mistimed.all)
+  lines = close_night.lines()
+  before = lines[..slip.follows].map(line => "{line}\n").join("")
+  with_tool(() => {
+    expect run_command("setup", input: before + lines[slip.line - 1]) == CommandResult {
+      exit_code: 1,
+      stdout: run_command("setup", input: before).stdout,
+      stderr: "calldesk: line {slip.follows + 1} is refused: {slip.reason}\n",
+    }
   })
 }
 
