@@ -106,12 +106,22 @@ pub type Race {
 
 // Whether an official result could name this candidate now. Officials may settle a tie by lot.
 pub spec fn Race.is_final_for(self, candidate: Int) -> Bool {
-  @polls.are_closed()
-    and @status is not :under_review(_)
-    and not @is_recounting
-    and @figures.uncounted == 0
-    and 0 <= candidate < @figures.totals.size
-    and every votes in @figures.totals { votes <= @figures.totals[candidate] }
+  is_final(@status, @figures, @polls, @is_recounting, candidate)
+}
+
+spec fn is_final(
+  status: Status,
+  figures: Figures,
+  polls: Polls,
+  is_recounting: Bool,
+  candidate: Int,
+) -> Bool {
+  polls.are_closed()
+    and status is not :under_review(_)
+    and not is_recounting
+    and figures.uncounted == 0
+    and 0 <= candidate < figures.totals.size
+    and every votes in figures.totals { votes <= figures.totals[candidate] }
 }
 
 // Whether the polls have closed, and the candidate has both the sign-offs and this margin.
@@ -329,7 +339,9 @@ internal fn Race.apply(edit self, update: Update) fails Refusal {
   }
 
   claim every district, baseline in @figures.baselines {
-    if update is :estimate(named, _) | :count(named, _, some(_)) and named == district {
+    if succeeds
+        and update is :estimate(named, _) | :count(named, _, some(_))
+        and named == district {
       baseline == @figures.counts[district].sum()
     } else {
       baseline == (old @figures.baselines)[district]
@@ -374,6 +386,13 @@ internal fn Race.apply(edit self, update: Update) fails Refusal {
     :end_review => @status = :too_early
     :recount => @is_recounting = true
     :end_recount => @is_recounting = false
+  }
+
+  prove every _, given in @confirmations { given.candidate < @figures.totals.size }
+  prove every candidate: Candidate {
+    if @policy.is_signed_off(@confirmations, candidate) {
+      @status == :certified(candidate) or update is :retract
+    }
   }
 
   // A sign-off lapses with the lead that it was given on, and doesn't come back if the lead does.
@@ -426,6 +445,9 @@ fn why_not_final(
   is_recounting: Bool,
   candidate: Candidate,
 ) -> Refusal? {
+  require candidate < figures.totals.size
+  claim (result is none) == is_final(status, figures, polls, is_recounting, candidate)
+
   if not polls.are_closed() { return :polls_open }
   if status is :under_review(_) { return :under_review }
   if is_recounting { return :recounting }
