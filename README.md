@@ -16,6 +16,14 @@ It prints the whole script, then what each line of the feed changes, and the who
     CORRECTION OWED: Earlier we projected that Ames (Harbor) would win North. We have withdrawn that projection, because the vote figures changed.
     North is under review, and counts for no party.
 
+A second feed, [demo/close-night.jsonl](demo/close-night.jsonl), uses the same setup. It takes a close race through a recount to its certified result ([the full output](demo/close-script.txt)):
+
+    == After line 12
+    South is too close to call. A recount is under way.
+    …
+    == After line 16
+    Cruz (Harbor) has won South. The result is certified.
+
 With no feed file it follows standard input, and answers each line as it arrives. It saves nothing, so keep the feed in a file, and replay it to restart. A line that's refused is reported on standard error and changes nothing, and the feed goes on. The exit code is 0, or 1 if a line was refused, or 2 if the setup is wrong or a file can't be read. If the script can't be written, as when the disk is full or its reader has gone, the command says so and stops at once, with 3.
 
 ## The setup
@@ -33,6 +41,8 @@ The `policy`, which a race can replace with its own, gives the `sign_offs` that 
 
 A tie meets no margin, and an unopposed candidate meets them all.
 
+A policy may also have `too_close`, a percentage like `counted`, which is 100 if it's left out. It's how much has to be counted for a race to be too close to call, and not too early.
+
 ## The feed
 
 Each line is a JSON object, as in [demo/night.jsonl](demo/night.jsonl). Times are RFC 3339.
@@ -45,7 +55,11 @@ Each line is a JSON object, as in [demo/night.jsonl](demo/night.jsonl). Times ar
 | `estimate` | `race`, `district`, `uncounted` | Replaces the district's estimate. A count without `uncounted` leaves it as it was |
 | `sign_off` | `race`, `analyst`, `candidate` | Approves a projection. It's refused unless the race's policy asks for the analyst's role and the candidate meets `project`, and lapses if the candidate falls below `keep` |
 | `withdraw_sign_off` | `race`, `analyst` | Takes that analyst's sign-off back |
-| `retract` | `race`, `analyst` | Puts the race under review, whether or not it was projected |
+| `recount` | `race` | Starts a recount. It's refused while the race has polls open or a recount under way |
+| `end_recount` | `race` | Ends the race's recount. Nothing else does |
+| `confirm` | `race`, `analyst`, `candidate` | Says that the analyst has seen the final, official result. It's refused if the race's policy doesn't ask for their role, or they have one standing in that race |
+| `withdraw_confirmation` | `race`, `analyst` | Takes that analyst's confirmation back |
+| `retract` | `race`, `analyst` | Puts the race under review, whether or not it was projected or certified |
 | `correction_aired` | `race` | Says that the race's correction has been read on air |
 | `end_review` | `race`, `analyst` | Ends the review, once no correction is owed |
 | `control_correction_aired` | | Says that the correction about control has been read |
@@ -56,7 +70,17 @@ An estimate belongs to the count that stood when it was given: the one on the sa
 
 A race is **too early** until its last polls close. After that it's **leaning** while someone meets `lean`, and **projected** once someone meets `project` and has the sign-offs. It goes **under review** if it's retracted, or if a projection loses `keep`, its sign-offs or its closed polls. That clears the sign-offs, and a withdrawn projection owes a correction.
 
-Control is projected when a party's holdovers and projected seats are a majority, or when no party can reach one. If that stops being so, a correction is owed, and control isn't projected again until it has been aired.
+Control is projected when a party's holdovers and its projected and certified seats are a majority, or when no party can reach one. If that stops being so, a correction is owed, and control isn't projected again until it has been aired.
+
+### Close races, recounts and certified results
+
+A race that would be too early is **too close** once its polls have closed, some vote is counted, and at least `too_close` percent of its counted and uncounted votes is counted. It counts for no party. Control is too close to call, and not too early to say, when every race is projected, certified or too close.
+
+During a **recount**, the race's permitted words end with "A recount is under way." It neither leans nor is newly projected. Unless it's already projected, is under review or has polls open again, it's too close, whatever its figures. Counts and sign-offs go on as usual, and a projection stands or falls by the usual rules, so ending a recount can project the race at once.
+
+A **confirmation** needs no margin. It needs closed polls, no review, no recount, nothing uncounted, and nobody ahead of the candidate, since officials may settle a tie by lot. It lapses for good once any of those stops being so. Confirmations and sign-offs never count for each other.
+
+A race is **certified** once one candidate has confirmations from as many people in each role as `sign_offs` asks for. Its seat counts as a projected one in the tally's words and for control, and going from projected to certified owes no correction. It then refuses every line that names it except `retract`, so that a stale count can't undo it. To change its figures or recount it, retract it first. A retraction, or a clock that's set back so that its polls reopen, puts it under review and owes one correction.
 
 ### Slips that are still believed
 
@@ -83,25 +107,27 @@ fn main() {
 }
 ```
 
-`desk.subjects()` lists everything that has wording. For graphics, read `desk.races`, `desk.chamber.tally()` and `desk.chamber.control`. A race's `figures.uncounted` and `figures.uncounted_in(district)` include shortfalls, and `figures.estimates` has the estimates as they were given. `ClockReading` and `ClosingTime` have the same flags as the feed.
+`desk.subjects()` lists everything that has wording. For graphics, read `desk.races`, `desk.chamber.tally()` and `desk.chamber.control`. A race shows its recount in `is_recounting`, and its standing `confirmations` by analyst. The tally counts `too_close` seats, and each party's `certified` seats apart from its `projected` ones. So certifying a projected race returns the tally as changed, though its words are the same. A race's `figures.uncounted` and `figures.uncounted_in(district)` include shortfalls, and `figures.estimates` has the estimates as they were given. `ClockReading` and `ClosingTime` have the same flags as the feed.
 
 ## What's proved, and what's tested
 
 The proofs begin at a `Setup` or an `Event` that has already been read, and end at the desk's state, most of its words and the command's writes.
 
 **Proved of `Desk.new`,** when it accepts a setup:
-- The desk has the setup's seats and parties, including who breaks ties, and its roster. Each race has its own policy, candidates, closing times and expected votes, with nothing counted or signed off.
+- The desk has the setup's seats and parties, including who breaks ties, and its roster. Each race has its own policy, candidates, closing times and expected votes, with nothing counted, signed off or confirmed, and no recount.
 - No two parties, analysts or races have exactly the same name, and nor do two candidates or districts in a race. At most one party breaks ties.
 
 **Proved of a desk, after any events:**
-- No race is leaning or projected before its last polls close, by the desk's clock.
-- A projected race has the required sign-offs for its winner, from separate names on the roster, in their own roles. Every sign-off is in a role that its race asks for.
+- No race is too close, leaning, projected or certified before its last polls close, by the desk's clock.
+- A projected race has the required sign-offs for its winner, from separate names on the roster, in their own roles. Every sign-off and confirmation is in a role that its race asks for.
+- A race is certified exactly when a candidate has the required confirmations, from separate names on the roster, in their own roles. While any confirmation stands, the polls have closed, there's no review or recount, nothing is uncounted and nobody is ahead of its candidate.
 - A leaning race meets `lean`, and a projected one meets `keep`. Nobody who is tied or behind meets a margin.
-- Outside a review, a race leans or is projected as soon as it has all that's needed.
+- Outside a review or a recount, a race that isn't certified leans or is projected as soon as it has all that's needed. No race leans during its recount.
+- A race that would be too early is too close exactly when its polls have closed, and it either has a recount, or has some vote counted and meets `too_close`.
 - The totals hold each district's latest count, estimate and shortfall exactly once.
 - Until a district gets a new estimate, its counted and uncounted votes never add up to less than they did when the last one was given, and its uncounted votes are never fewer than that estimate.
-- A race under review counts for no party, and the seat categories add up to the chamber's size.
-- Unless its correction is owed, control is projected exactly when an outcome holds however the seats that aren't projected turn out, supposing that any party could win any of them. Two outcomes never do.
+- A race that's too close or under review counts for no party, and the seat categories add up to the chamber's size.
+- Unless its correction is owed, control is projected exactly when an outcome holds however the seats that aren't projected or certified turn out, supposing that any party could win any of them. Two outcomes never do. With no such outcome, it's too close exactly when every race is projected, certified or too close.
 
 **Proved of each call of `Desk.apply`,** by the names that the event uses ([src/effects.stet](src/effects.stet) has the terms):
 - An event is accepted exactly when its names are known and the feed's rules allow it. One that's refused changes nothing.
@@ -109,17 +135,20 @@ The proofs begin at a `Setup` or an `Event` that has already been read, and end 
 - Apart from the clock, an event leaves every race that it doesn't name as it was. No event changes the parties, the roster or a policy.
 - A count, an estimate or a closing time replaces that district's previous one, and nothing else changes them. Each candidate gets the votes that were sent under their name, and each estimate belongs to the count that stood when it was given.
 - A sign-off only comes from an event with that analyst, race and candidate. It stands until they withdraw it, the candidate falls below `keep` or the race goes under review, and then it's gone.
-- A new projection meets `project`. A race only goes under review if it's retracted or its projection loses what it needs, and only that race's `end_review` brings it out.
-- A projection, of a race or of control, either stands or becomes a correction, which stays owed until an event says that this very correction was aired. A race's correction records who was projected, and the true cause.
-- Every change to a race's status, the tally or control is among the subjects that are returned.
-- No event crashes the desk, except by overflow when votes are summed or compared with a margin. That arithmetic has 128 bits, and is checked at run time.
+- A confirmation only comes from a `confirm` with that analyst, race and candidate. It stands until they withdraw it or it loses what it needs, and then it's gone.
+- Only a race's own `recount` and `end_recount` start and end its recount, and it's never newly projected or certified during one.
+- Only its own `confirm` certifies a race. Its figures and winner then never change, and it only stops being certified with a correction owed, when it's retracted or its polls reopen.
+- A new projection meets `project`. A race only goes under review if it's retracted, or its projection or certified result loses what it needs, and only that race's `end_review` brings it out.
+- A projection, of a race or of control, either stands or becomes a correction, which stays owed until an event says that this very correction was aired. The one exception is a race that's certified for its projected winner. A race's correction records who was named, whether they were certified, and the true cause.
+- Every change to a race's status or recount, the tally or control is among the subjects that are returned.
+- No event crashes the desk, except by overflow when votes are summed or compared with a margin or `too_close`. That arithmetic has 128 bits, and is checked at run time.
 
-**Proved of the words:** a correction is given exactly while one is owed. A race's permitted words name no candidate while its polls are open, or while it's too early or under review. A lean, a projection and a race's correction each name the right candidate and their party, and only a projection is worded as one. The permitted words only give control to the party that's projected to have it.
+**Proved of the words:** a correction is given exactly while one is owed. A race's permitted words name no candidate while its polls are open, or while it's too early, too close or under review. They end with the recount's sentence exactly during one. A lean, a projection, a certified result and a race's correction each name the right candidate and their party. Only a projection is worded as one, and only a certified race's winner is said to have won. The permitted words only give control to the party that's projected to have it, and call it too close exactly when it is.
 
 **Proved of the command:** an event that changes something is followed by a write, and once a write has failed it takes no more events.
 
 **Checked at run time,** as each value is read or made: votes aren't negative, `lead_points` and `counted` are from 0 to 100, a policy asks for at least one sign-off, and its `keep` asks for no more than its `project`.
 
-**Only tested:** reading the JSON, that a good setup is accepted, the setup's other checks (such as that "Ann" and "ann" are one person), the reason that a refusal gives, that `Desk.apply` returns no subject that didn't change, the rest of the words (the tally, the reason that a correction gives, and the correction about control), and the rest of the command, including what each write holds. Long random nights, with varied districts and tie-breakers, are compared with a separate, slow model. A script runs 650 races and nearly a million counts through the command, which takes about a second.
+**Only tested:** reading the JSON, that a good setup is accepted, the setup's other checks (such as that "Ann" and "ann" are one person), the reason that a refusal gives, that `Desk.apply` returns no subject that didn't change, the rest of the words (the tally, the reason that a correction gives, and the correction about control), and the rest of the command, including what each write holds. Long random nights, with varied districts and tie-breakers, recounts and confirmations, are compared with a separate, slow model. A script runs 650 races and nearly a million counts through the command, and on to recounts and certified results, which takes about a second.
 
 The desk trusts its feed for the time, and for who sent each decision. [NOTES.md](NOTES.md) has the choices that were made where the spec is silent.
