@@ -78,7 +78,7 @@ A race that would be too early is **too close** once its polls have closed, some
 
 During a **recount**, the race's permitted words end with "A recount is under way." It neither leans nor is newly projected. Unless it's already projected, is under review or has polls open again, it's too close, whatever its figures. Counts and sign-offs go on as usual, and a projection stands or falls by the usual rules, so ending a recount can project the race at once.
 
-A **confirmation** needs no margin. It needs closed polls, no review, no recount, nothing uncounted, and nobody ahead of the candidate, since officials may settle a tie by lot. It lapses for good once any of those stops being so. Confirmations and sign-offs never count for each other.
+A **confirmation** needs no margin. It needs closed polls, no review, no recount, nothing uncounted, and nobody ahead of the candidate, since officials may settle a tie by lot. It lapses for good once any of those stops being so. A race with no vote counted and nothing uncounted can be confirmed, since officials sometimes declare a winner without a count. Confirmations and sign-offs never count for each other.
 
 A race is **certified** once one candidate has confirmations from as many people in each role as `sign_offs` asks for. Its seat counts as a projected one in the tally's words and for control, and going from projected to certified owes no correction. It then refuses every line that names it except `retract`, so that a stale count can't undo it. To change its figures or recount it, retract it first. A retraction, or a clock that's set back so that its polls reopen, puts it under review and owes one correction.
 

@@ -242,6 +242,14 @@ test "a race is certified once each role has confirmed its winner" {
     == [diaz_has_won, "{seats} Harbor 2, Meadow 3, Independent 0. Total: 5.", meadow_controls]
 }
 
+test "a winner who is declared without a count can be confirmed" {
+  var desk = Desk.new(demo_setup())
+  _ = desk.clock("21:00")
+  _ = desk.estimate_valley(0)
+  expect desk.confirm("Ann", "Cruz") == []
+  expect desk.confirm("Ed", "Cruz").has("Cruz (Harbor) has won South. The result is certified.")
+}
+
 test "a certified race refuses every line but a retraction" {
   var desk = certified_night()
   line = each(
