@@ -1,9 +1,16 @@
-fn is_enough(given: [(Str, Str, Candidate)]) -> Bool {
+fn asking_for(take quorum: Quorum) -> Policy {
   any_lead = Margin {}
-  quorum = Map<Text, Headcount>.of_pairs([("analyst", 2), ("editor", 1)])
-  policy = Policy { lean: any_lead, project: any_lead, keep: any_lead, sign_offs: quorum }
+  Policy { lean: any_lead, project: any_lead, keep: any_lead, sign_offs: quorum }
+}
+
+// Sam and Sue are stand-ins.
+fn is_enough(given: [(Str, Str, Candidate)]) -> Bool {
+  policy = asking_for(Map.of_pairs([("analyst", 2), ("editor", 1)]))
   var sign_offs = Map<Text, SignOff>()
-  for (name, role, candidate) in given { sign_offs[name] = SignOff { role, candidate } }
+  for (name, role, candidate) in given {
+    sign_offs[name] = SignOff { role, candidate, any_role: name is "Sam" | "Sue" }
+  }
+
   policy.is_signed_off(sign_offs, 0)
 }
 
@@ -13,6 +20,24 @@ test "each role needs its own number of people, all for the same candidate" {
   expect not is_enough([("Ann", "analyst", 0), ("Bo", "analyst", 0), ("Cy", "analyst", 0)])
   expect not is_enough([("Ann", "analyst", 0), ("Bo", "analyst", 1), ("Ed", "editor", 0)])
   expect not is_enough([])
+}
+
+test "a stand-in fills one place, for their own candidate" {
+  expect is_enough([("Ann", "analyst", 0), ("Bo", "analyst", 0), ("Sam", "chief", 0)])
+  expect is_enough([("Ann", "analyst", 0), ("Sam", "chief", 0), ("Sue", "chief", 0)])
+  expect not is_enough([("Ann", "analyst", 0), ("Sam", each("chief", "analyst", "editor"), 0)])
+  expect not is_enough([("Ann", "analyst", 0), ("Bo", "analyst", 0), ("Sam", "chief", 1)])
+}
+
+test "a spare editor only makes up for an analyst if one of the editors is a stand-in" {
+  expect is_enough([("Sam", "editor", 0), ("Ed", "editor", 0), ("Ann", "analyst", 0)])
+  expect not is_enough([("Sam", "editor", 0), ("Ed", "editor", 0), ("Flo", "editor", 0)])
+}
+
+test "the largest headcounts don't overflow" {
+  most: Headcount = Int.max_value()
+  policy = asking_for(Map.of_pairs([("analyst", most), ("editor", most)]))
+  expect not policy.is_signed_off(Map(), 0)
 }
 
 fn problem_with(keep: Str, sign_offs: Str) -> Text {
