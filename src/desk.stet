@@ -21,6 +21,7 @@ pub type Desk {
   pub readonly ballots: List<Ballot>,  // for each race
   pub readonly races: List<Race>,
   pub readonly roles: Map<Text, Text>,  // for each analyst on the roster
+  pub readonly any_role: Set<Text>,     // the analysts who can stand in for any role
   pub readonly now: Moment?,
   race_numbers: Map<Text, RaceNumber>,
 }
@@ -47,18 +48,22 @@ pub type Desk {
   // Every race goes by the desk's clock, and by sign-offs from its roster, in their real roles.
   claim every race in @races { race.polls.now == @now }
   claim every race in @races {
-    every analyst, given in race.sign_offs { @roles.get(analyst) == given.role }
+    every analyst, given in race.sign_offs {
+      @roles.get(analyst) == given.role and @any_role.has(analyst) == given.any_role
+    }
   }
 
   // No sign-off counts for nothing.
   claim every race in @races {
-    every _, given in race.sign_offs { race.policy.sign_offs.has(given.role) }
+    every _, given in race.sign_offs { given.any_role or race.policy.sign_offs.has(given.role) }
   }
 
-  // Confirmations come from the roster too, in real roles that their race asks for.
+  // Confirmations come from the roster too, in real roles, and each can count in its race.
   claim every race in @races {
     every analyst, given in race.confirmations {
-      @roles.get(analyst) == given.role and race.policy.sign_offs.has(given.role)
+      @roles.get(analyst) == given.role
+        and @any_role.has(analyst) == given.any_role
+        and (given.any_role or race.policy.sign_offs.has(given.role))
     }
   }
 
@@ -115,6 +120,11 @@ pub fn Desk.new(setup: Setup) -> Desk fails Problem {
       and every name, _ in result.roles { setup.analysts.any(analyst => analyst.name == name) }
   }
 
+  claim if succeeds {
+    every analyst in setup.analysts { result.any_role.has(analyst.name) == analyst.any_role }
+      and every name in result.any_role { result.roles.has(name) }
+  }
+
   setup.check()
   chamber = Chamber.of(setup.seats, setup.parties, setup.races.size) else fail :seats_do_not_add_up
 
@@ -135,7 +145,18 @@ pub fn Desk.new(setup: Setup) -> Desk fails Problem {
   }
 
   roles = Map<Text, Text>.of(setup.analysts, analyst => (analyst.name, analyst.role))
-  Desk { chamber_name: setup.chamber, chamber, ballots, races, roles, now: none, race_numbers }
+  any_role =
+    Set<Text>.of(setup.analysts.filter(analyst => analyst.any_role).map(analyst => analyst.name))
+  Desk {
+    chamber_name: setup.chamber,
+    chamber,
+    ballots,
+    races,
+    roles,
+    any_role,
+    now: none,
+    race_numbers,
+  }
 }
 
 // Every subject, in the order of a full script.
@@ -162,12 +183,13 @@ pub fn Desk.apply(edit self, event: Event) -> List<Subject> fails Refusal {
 
   claim every number, was in old @races {
     if event.is_about(@ballots[number].name) {
-      succeeds == effects.is_valid(event, @ballots[number], was, @roles)
+      succeeds == effects.is_valid(event, @ballots[number], was, @roles, @any_role)
     }
   }
 
   // No event changes the team's names or rules.
   claim identical(@ballots, old @ballots) and identical(@roles, old @roles)
+  claim identical(@any_role, old @any_role)
   claim @chamber_name == old @chamber_name
     and @chamber.parties == old @chamber.parties
     and @chamber.size == old @chamber.size
@@ -436,10 +458,18 @@ fn Desk.role(self, analyst: Str) -> Text fails Refusal {
   @roles.get(analyst) else fail :unknown_analyst(analyst)
 }
 
-// A sign-off or a confirmation, which has to be in a role that its race asks for.
+// A sign-off or a confirmation, which has to be able to count in a role that its race asks for.
 fn Desk.approval(self, number: RaceNumber, analyst: Str, candidate: Str) -> SignOff fails Refusal {
-  given = SignOff { role: @role(analyst), candidate: @ballots[number].candidate(candidate) }
-  if not @races[number].policy.sign_offs.has(given.role) { fail :role_not_asked_for(given.role) }
+  given = SignOff {
+    role: @role(analyst),
+    candidate: @ballots[number].candidate(candidate),
+    any_role: @any_role.has(analyst),
+  }
+
+  if not given.any_role and not @races[number].policy.sign_offs.has(given.role) {
+    fail :role_not_asked_for(given.role)
+  }
+
   given
 }
 

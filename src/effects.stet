@@ -7,7 +7,13 @@ import ./events { Event }
 import ./race { Race, Ruling }
 
 // Whether an event that names this race has to be accepted.
-pub spec fn is_valid(event: Event, ballot: Ballot, was: Race, roles: Map<Text, Text>) -> Bool {
+pub spec fn is_valid(
+  event: Event,
+  ballot: Ballot,
+  was: Race,
+  roles: Map<Text, Text>,
+  any_role: Set<Text>,
+) -> Bool {
   if was.status is :certified(_) and event is not :retract(_) { return false }
   match event {
     :polls_close(sent) => ballot.districts.get(sent.district) is some(district)
@@ -15,13 +21,13 @@ pub spec fn is_valid(event: Event, ballot: Ballot, was: Race, roles: Map<Text, T
     :count(sent) => ballot.districts.has(sent.district) and ballot.is_listed_in(sent.votes)
     :estimate(sent) => ballot.districts.has(sent.district)
     :sign_off(sent) => roles.get(sent.analyst) is some(role)
-      and was.policy.sign_offs.has(role)
+      and (was.policy.sign_offs.has(role) or any_role.has(sent.analyst))
       and any candidate, nominee in ballot.nominees {
         nominee.name == sent.candidate and was.takes_sign_off(sent.analyst, candidate)
       }
     :withdraw_sign_off(sent) => was.sign_offs.has(sent.analyst)
     :confirm(sent) => roles.get(sent.analyst) is some(role)
-      and was.policy.sign_offs.has(role)
+      and (was.policy.sign_offs.has(role) or any_role.has(sent.analyst))
       and not was.confirmations.has(sent.analyst)
       and any candidate, nominee in ballot.nominees {
         nominee.name == sent.candidate and was.is_final_for(candidate)

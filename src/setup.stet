@@ -14,7 +14,8 @@ pub data Setup {
   races: List<RaceSetup>,  // Each fills one seat.
 }
 
-pub data Analyst { name: Text, role: Text }
+// Someone with `any_role` can stand in for any role that a policy asks for.
+pub data Analyst { name: Text, role: Text, any_role: Bool = false }
 
 pub data RaceSetup {
   name: Text,

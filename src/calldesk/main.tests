@@ -143,13 +143,14 @@ test "nothing is printed without a good setup and a feed" with scenarios {
 }
 
 // Each of these would loosen the team's rules, if it were skipped, rounded or given a default.
-table BadSetup | good: Str                  | bad: Str                           | reason: Str {
-  misspelled   | `"lead_points": 3`         | `"lead_point": 3`                  | `"policy.lean": line 15: lead_point isn't allowed here. Did you mean lead_points?`
-  too_precise  | `"lead_points": 3`         | `"lead_points": 3.004`             | `"policy.lean.lead_points": must have at most 2 digits after the point`
-  no_expected  | `, "expected_votes": 4000` | ""                                 | `"races[0].districts[1].expected_votes": is needed`
-  no_keep      | `"keep": {"lead_points": 0.5, "lead_over_uncounted": 50},` | "" | `"policy.keep": is needed`
-  over_100     | `"lean":`                  | `"too_close": 100.01, "lean":`     | `"policy.too_close": must be 0 to 100`
-  role_twice   | `"analyst": 1,`            | `"analyst": 2, "analyst": 1,`      | `"policy.sign_offs.*, line 18": appears twice`
+table BadSetup | good: Str                  | bad: Str                              | reason: Str {
+  misspelled   | `"lead_points": 3`         | `"lead_point": 3`                     | `"policy.lean": line 15: lead_point isn't allowed here. Did you mean lead_points?`
+  too_precise  | `"lead_points": 3`         | `"lead_points": 3.004`                | `"policy.lean.lead_points": must have at most 2 digits after the point`
+  no_expected  | `, "expected_votes": 4000` | ""                                    | `"races[0].districts[1].expected_votes": is needed`
+  no_keep      | `"keep": {"lead_points": 0.5, "lead_over_uncounted": 50},` | ""    | `"policy.keep": is needed`
+  over_100     | `"lean":`                  | `"too_close": 100.01, "lean":`        | `"policy.too_close": must be 0 to 100`
+  role_twice   | `"analyst": 1,`            | `"analyst": 2, "analyst": 1,`         | `"policy.sign_offs.*, line 18": appears twice`
+  not_a_flag   | `"role": "editor"`         | `"role": "editor", "any_role": "yes"` | `"analysts[2].any_role": must be true or false`
 }
 
 test "a rule that's misspelled, missing or ambiguous stops the desk from starting" with scenarios {
