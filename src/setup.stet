@@ -3,7 +3,7 @@ import json { Json }
 import unicode
 import ./chamber { Party }
 import ./figures { Votes }
-import ./policy { Policy }
+import ./policy { Policy, SignOff, SignOffs }
 
 pub data Setup {
   chamber: Text,  // as it's said on air, such as "the Senate"
@@ -80,13 +80,19 @@ pub fn Setup.check(self) fails Problem {
   check_names(@analysts.map(analyst => analyst.name))
   check_names(@races.map(race => race.name))
   if @parties.count(party => party.breaks_ties) > 1 { fail :several_tie_breakers }
-  check_roles(@policy, @analysts)
+
+  // The roster can meet a policy if it would be enough for all of them to back one candidate.
+  everyone = Map<Text, SignOff>.of(@analysts, analyst => {
+    (analyst.name, SignOff { role: analyst.role, candidate: 0, any_role: analyst.any_role })
+  })
+
+  check_roles(@policy, everyone)
 
   for race in @races {
     if race.candidates.is_empty() or race.districts.is_empty() { fail :empty_race(race.name) }
     check_names(race.candidates.map(candidate => candidate.name))
     check_names(race.districts.map(district => district.name))
-    if race.policy is some(policy) { check_roles(policy, @analysts) }
+    if race.policy is some(policy) { check_roles(policy, everyone) }
   }
 }
 
@@ -129,8 +135,6 @@ fn reading_key(name: Str) -> Text {
 }
 
 // A misspelled role would otherwise be found on the night, when no race could be projected.
-fn check_roles(policy: Policy, analysts: [Analyst]) fails Problem {
-  for role, needed in policy.sign_offs {
-    if analysts.count(analyst => analyst.role == role) < needed { fail :too_few_analysts(role) }
-  }
+fn check_roles(policy: Policy, everyone: SignOffs) fails Problem {
+  if policy.unfilled_role(everyone, 0) is some(role) { fail :too_few_analysts(role) }
 }

@@ -4,6 +4,7 @@ import time
 import ./desk { Desk }
 import ./events { ClockReading, Confirmation, Count, Decision, Event, Refusal, SignOff }
 import ./figures { Votes }
+import ./policy { Policy }
 import ./samples { demo_setup_json }
 import ./setup { Setup }
 import ./wording
@@ -153,4 +154,27 @@ test "a stand-in's sign-off lapses with the lead" {
   desk.port(2000, 8000)
   expect desk.races[0].sign_offs.is_empty()
   expect desk.clock(21).has(boyd_leads)
+}
+
+test "a team with a stand-in can start the night without an editor" {
+  var team = with_sam()
+  team.analysts.retain(analyst => analyst.name != "Ed")
+  var desk = clear_lead(team)
+  expect desk.sign_off("Bo") == []
+  expect desk.sign_off("Sam") == boyd_is_projected
+
+  team.analysts[2].any_role = false
+  expect Desk.new(team) fails :too_few_analysts("editor")
+}
+
+test "the roster's stand-in fills one gap in each policy, and no more" {
+  var team = with_sam()
+  team.analysts[3].role = each("chief", "analyst", "editor")
+  team.policy.sign_offs = Map.of_pairs([("analyst", 3), ("editor", 1)])
+  team.races[0].policy = Policy { ..team.policy, sign_offs: Map.of_pairs([("lawyer", 1)]) }
+  expect Desk.new(team) succeeds
+
+  two_short = Policy { ..team.policy, sign_offs: Map.of_pairs([("analyst", 3), ("editor", 2)]) }
+  if each(true, false) { team.policy = two_short } else { team.races[1].policy = two_short }
+  expect Desk.new(team) fails :too_few_analysts("editor")
 }
