@@ -36,6 +36,7 @@ fn new_desk(model: Model) -> Desk {
   var setup = json.decode_strict<Setup>(text.replace("RACES", races.join(",")))
   setup.policy.too_close = json.decode<Percent>("{model.too_close}")
   if model.tie_breaker is some(who) { setup.parties[who].breaks_ties = true }
+  for edit analyst in setup.analysts { analyst.any_role = model.seniors.has(analyst.name) }
   for number, modeled in model.races {
     for place in 0..2 {
       edit district = setup.races[number].districts[place]
@@ -80,8 +81,13 @@ fn ModelRace.can_project(self, who: Int) -> Bool { @lead(who) >= 20 and @lead(wh
 fn ModelRace.is_closed(self, now: Int) -> Bool { @closes.all(close => close <= now) }
 fn ModelRace.has_signed(self, name: Str) -> Bool { @signed.any(given => given.0 == name) }
 
-fn ModelRace.is_approved(self, who: Int) -> Bool {
-  @signed.has(("Ed", who)) and @signed.count(given => given.1 == who) >= 3
+// Tries each backer as the editor, and looks for two analysts among the others.
+fn is_approved(given: [(Text, Int)], who: Int, seniors: [Text]) -> Bool {
+  backers = staff.filter(name => given.has((name, who)))
+  backers.any(editor => {
+    (editor == "Ed" or seniors.has(editor))
+      and backers.count(other => other != editor and (other != "Ed" or seniors.has(other))) >= 2
+  })
 }
 
 fn ModelRace.leans_to(self, who: Int, now: Int) -> Bool {
@@ -110,25 +116,27 @@ fn ModelRace.start_review(edit self) {
   @confirmed.clear()
 }
 
-fn ModelRace.settle(edit self, now: Int) {
+fn ModelRace.settle(edit self, now: Int, seniors: [Text]) {
   @signed = @signed.filter(given => @can_keep(given.1))
   @confirmed = @confirmed.filter(given => @can_confirm(given.1, now))
   for who in 0..2 {
-    if @confirmed.has(("Ed", who)) and @confirmed.count(given => given.1 == who) >= 3 {
+    if is_approved(@confirmed, who, seniors) {
       @winner = who
       @is_certified = true
     }
   }
 
   if @winner is some(who) {
-    is_backed = @is_certified or (@can_keep(who) and @is_approved(who))
+    is_backed = @is_certified or (@can_keep(who) and is_approved(@signed, who, seniors))
     if not (@is_closed(now) and is_backed) { @start_review() }
     return
   }
 
   if @is_recounting { return }
   for who in 0..2 {
-    if @is_closed(now) and @can_project(who) and @is_approved(who) { @winner = who }
+    if @is_closed(now) and @can_project(who) and is_approved(@signed, who, seniors) {
+      @winner = who
+    }
   }
 }
 
@@ -137,7 +145,8 @@ type Model {
   tie_breaker: Int? = none,
   favorite: Int? = none,  // gets more votes in every count
   too_close: Int = 100,
-  runs_late: Bool = false,  // whether it also draws the events that settle a close race
+  runs_late: Bool = false,   // whether it also draws the events that settle a close race
+  seniors: List<Text> = [],  // the staff who have any_role
   now: Int = 0,
   control: Text? = none,
   control_owed: Text? = none,
@@ -158,7 +167,7 @@ fn varied_model(seed: u64) -> Model {
 
 fn Model.settle(edit self) {
   now = @now
-  for edit race in @races { race.settle(now) }
+  for edit race in @races { race.settle(now, @seniors) }
 
   red = 1 + @races.count(race => race.winner == 0)
   blue = @races.count(race => race.winner == 1)
@@ -372,6 +381,15 @@ test "it does so whatever the districts expect, and whoever breaks ties" (
 
 test "it does so on a night that runs late" (setup_seed: u64, seed: u64) {
   _ = run_night(Model { ..varied_model(setup_seed), runs_late: true }, seed, 600)
+}
+
+test "it does so whoever can stand in" (is_senior: [Bool; 4], setup_seed: u64, seed: u64) {
+  var model = Model { ..varied_model(setup_seed), runs_late: true }
+  for at, name in staff {
+    if is_senior[at] { model.seniors.push(name) }
+  }
+
+  _ = run_night(model, seed, 600)
 }
 
 test "with a party to break ties, a long night never leaves nobody in control" {

@@ -1,3 +1,5 @@
+import random
+
 fn asking_for(take quorum: Quorum) -> Policy {
   any_lead = Margin {}
   Policy { lean: any_lead, project: any_lead, keep: any_lead, sign_offs: quorum }
@@ -32,6 +34,38 @@ test "a stand-in fills one place, for their own candidate" {
 test "a spare editor only makes up for an analyst if one of the editors is a stand-in" {
   expect is_enough([("Sam", "editor", 0), ("Ed", "editor", 0), ("Ann", "analyst", 0)])
   expect not is_enough([("Sam", "editor", 0), ("Ed", "editor", 0), ("Flo", "editor", 0)])
+}
+
+// Tries every way of giving each place to a different person.
+fn can_fill(places: [Text], people: [SignOff]) -> Bool {
+  role = places.first() else return true
+  for at, person in people {
+    if person.candidate != 0 or not (person.any_role or person.role == role) { continue }
+    if can_fill(places[1..], people[..at] + people[at + 1..]) { return true }
+  }
+
+  false
+}
+
+test "sign-offs are enough exactly when each place can go to a different person" (seed: u64) {
+  roles: List<Text> = ["analyst", "editor", "lawyer", "chief"]
+  var rng = random.new(seed), quorum = Map<Text, Headcount>(), places = List<Text>()
+  for role in roles[..1 + rng.below(3)] {
+    quorum[role] = 1 + rng.below(2)
+    places.grow_by(quorum[role], role)
+  }
+
+  policy = asking_for(quorum)
+  var sign_offs = Map<Text, SignOff>()
+  for _ in 0..50 {
+    sign_offs["{rng.below(8)}"] = SignOff {
+      role: roles[rng.below(4)],
+      candidate: if rng.below(5) == 0 { 1 } else { 0 },
+      any_role: rng.below(3) == 0,
+    }
+
+    expect policy.is_signed_off(sign_offs, 0) == can_fill(places, sign_offs.values())
+  }
 }
 
 test "the largest headcounts don't overflow" {
