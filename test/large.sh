@@ -69,3 +69,9 @@ sed -n '/^== At the end/,$p' out > ending
 grep -qxF 'Seats in the House, held over or projected: Red 330, Blue 320. Total: 650.' ending
 grep -qxF 'We project that Red will control the House.' ending
 test "$(grep -c 'The result is certified.$' ending)" = 650
+
+# With no editor on the roster, a chief who stands in gives the same script.
+sed 's/"role": "editor"/"role": "chief", "any_role": true/' setup.json > no-editor.json
+grep -qF any_role no-editor.json
+./calldesk no-editor.json feed.jsonl > stand-in-out
+cmp out stand-in-out
