@@ -3,6 +3,8 @@ import json { Json }
 import ./figures { Candidate }
 import ./margins { Margin, Percent }
 
+part policy_proofs
+
 pub type Headcount = Int where it >= 1
 
 // How many people in each role have to sign off.
@@ -25,7 +27,8 @@ pub data SignOff { role: Text, candidate: Candidate, any_role: Bool = false }
 pub type SignOffs = Map<Text, SignOff>
 
 pub fn Policy.is_signed_off(self, sign_offs: SignOffs, candidate: Candidate) -> Bool {
-  claim result == (vacancies(@sign_offs, sign_offs, candidate) <= stand_ins(sign_offs, candidate))
+  claim result
+    == (vacancies(@sign_offs.entry_list(), sign_offs, candidate) <= stand_ins(sign_offs, candidate))
 
   // With no stand-ins, each role needs its full number of its own people.
   claim if every _, given in sign_offs { not given.any_role } {
@@ -35,21 +38,66 @@ pub fn Policy.is_signed_off(self, sign_offs: SignOffs, candidate: Candidate) -> 
     }
   }
 
+  // Nobody fills two places, and nobody but a stand-in makes up for another role.
+  claim if result {
+    sign_offs.values().count(given => given.candidate == candidate) >= @sign_offs.values().sum()
+  }
+
+  claim if result {
+    every role, needed in @sign_offs {
+      sign_offs.values()
+          .count(given => given.candidate == candidate and (given.role == role or given.any_role))
+        >= needed
+    }
+  }
+
   // No policy lets a race through with nobody behind it.
   claim if result {
     sign_offs.values().any(given => given.candidate == candidate)
   }
 
+  proof nobody_fills_two_places(@sign_offs.entry_list(), sign_offs, candidate)
+  proof each_role_is_covered(@sign_offs, sign_offs, candidate)
   @unfilled_role(sign_offs, candidate) is none
+}
+
+// Maps are equal when they have the same entries, in any order.
+pub proof fn order_is_ignored(
+  policy: Policy,
+  first: SignOffs,
+  second: SignOffs,
+  candidate: Candidate,
+) {
+  require first == second
+  claim policy.is_signed_off(first, candidate) == policy.is_signed_off(second, candidate)
+
+  permutation_of_equal_maps(first, second)
+  prove stand_ins(first, candidate) == stand_ins(second, candidate)
+  prove every role: Text {
+    regulars(first, role, candidate) == regulars(second, role, candidate)
+  }
+
+  more_is_enough(policy, first, second, candidate)
+  more_is_enough(policy, second, first, candidate)
 }
 
 // The first role that's still short once the stand-ins have filled what they can. They aren't
 // counted in their own roles first, since they may be needed elsewhere.
 pub fn Policy.unfilled_role(self, sign_offs: SignOffs, candidate: Candidate) -> Str? {
-  var spare = sign_offs.count((_, given) => given.stands_in_for(candidate))
+  claim (result is none)
+    == (vacancies(@sign_offs.entry_list(), sign_offs, candidate) <= stand_ins(sign_offs, candidate))
+
+  var used = 0
   for role, needed in @sign_offs {
-    spare -= max(needed - sign_offs.count((_, given) => given.is_only_in(role, candidate)), 0)
-    if spare < 0 { return role }
+    invariant 0 <= used <= stand_ins(sign_offs, candidate)
+    invariant used
+      == vacancies(@sign_offs.entry_list()[..@sign_offs.size - _rest.size()], sign_offs, candidate)
+
+    missing = needed - sign_offs.count((_, given) => given.is_only_in(role, candidate))
+    if missing <= 0 { continue }
+    spare = sign_offs.count((_, given) => given.stands_in_for(candidate)) - used
+    if missing > spare { return role }
+    used += missing
   }
 
   none
@@ -64,8 +112,12 @@ fn SignOff.is_only_in(self, role: Str, candidate: Candidate) -> Bool {
 }
 
 // How many places are left by the people who can only count in their own roles.
-spec fn vacancies(quorum: Quorum, sign_offs: SignOffs, candidate: Candidate) -> Int {
-  quorum.entry_list().sum(asked => max(asked.value - regulars(sign_offs, asked.key, candidate), 0))
+spec fn vacancies(
+  quorum: [MapEntry<Text, Headcount>],
+  sign_offs: SignOffs,
+  candidate: Candidate,
+) -> Int {
+  quorum.sum(asked => max(asked.value - regulars(sign_offs, asked.key, candidate), 0))
 }
 
 spec fn regulars(sign_offs: SignOffs, role: Str, candidate: Candidate) -> Int {

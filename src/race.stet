@@ -2,7 +2,7 @@
 // review.
 import ./figures { Candidate, District, Figures, Votes }
 import ./margins { Margin }
-import ./policy { Policy, SignOff, SignOffs }
+import ./policy { Policy, SignOff, SignOffs, more_is_enough }
 import ./polls { Polls }
 
 pub type Status =
@@ -393,19 +393,43 @@ internal fn Race.apply(edit self, update: Update) fails Refusal {
     if @policy.is_signed_off(@confirmations, candidate) {
       @status == :certified(candidate) or update is :retract
     }
+  } by {
+    if not (update is :confirm(_, given) and given.candidate == candidate) {
+      more_is_enough(@policy, @confirmations, old @confirmations, candidate)
+    }
   }
 
   // A sign-off lapses with the lead that it was given on, and doesn't come back if the lead does.
   ahead = @policy.keep.met_by(@figures)
   @sign_offs.retain((_, given) => given.candidate == ahead)
+  prove if @status is :projected(winner) and update is :sign_off(_, _) | :confirm(_, _) {
+    @policy.is_signed_off(@sign_offs, winner)
+  } by {
+    if @status is :projected(winner) { more_is_enough(@policy, old @sign_offs, @sign_offs, winner) }
+  }
 
   @status = next_status(@status, @policy, @figures, @polls, @sign_offs, @is_recounting)
   if @status is :under_review(_) { @sign_offs.clear() }
 
   // A confirmation lapses for good as soon as it couldn't be given.
+  spec before_lapses = @confirmations
   @confirmations.retain((_, given) => {
     why_not_final(@status, @figures, @polls, @is_recounting, given.candidate) is none
   })
+
+  prove every candidate: Candidate {
+    if @policy.is_signed_off(@confirmations, candidate) {
+      @policy.is_signed_off(before_lapses, candidate)
+    }
+  } by {
+    more_is_enough(@policy, @confirmations, before_lapses, candidate)
+  }
+
+  prove if @status is :certified(winner) { @policy.is_signed_off(@confirmations, winner) } by {
+    if @status is :certified(winner) {
+      more_is_enough(@policy, before_lapses, @confirmations, winner)
+    }
+  }
 }
 
 fn Race.refusal(self, update: Update) -> Refusal? {
