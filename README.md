@@ -43,6 +43,14 @@ A tie meets no margin, and an unopposed candidate meets them all.
 
 A policy may also have `too_close`, a percentage like `counted`, which is 100 if it's left out. It's how much has to be counted for a race to be too close to call, and not too early.
 
+### Standing in for any role
+
+Anyone on the roster may have `"any_role": true`, as in `{"name": "Sam", "role": "chief", "any_role": true}`, which makes them a **stand-in**. `false` is the same as leaving it out. They still have a `role`, which needn't be one that a policy asks for.
+
+A stand-in's sign-off or confirmation fills any one place that the race's policy asks for, so a policy that asks for two people still needs two, though both may be stand-ins. Their lines name no role, and they count wherever they're needed at the time. If an analyst, an editor and Sam have signed off in the demo, any one of them can withdraw and the projection stands. They're never refused for their role, and in every other way their sign-offs and confirmations are refused, lapse and are withdrawn as usual.
+
+The setup is refused unless the roster, with its stand-ins, can meet each policy. So a team with a stand-in can start without an editor. For the same reason, a misspelled role in a policy isn't caught if a stand-in can fill it.
+
 ## The feed
 
 Each line is a JSON object, as in [demo/night.jsonl](demo/night.jsonl). Times are RFC 3339.
@@ -53,11 +61,11 @@ Each line is a JSON object, as in [demo/night.jsonl](demo/night.jsonl). Times ar
 | `polls_close` | `race`, `district`, `at`, optional `earlier` | Moves a closing time, as when a court extends voting. Bringing it forward needs `"earlier": true` |
 | `count` | `race`, `district`, `votes`, optional `uncounted` | Replaces the district's count. `votes` has to list every candidate |
 | `estimate` | `race`, `district`, `uncounted` | Replaces the district's estimate. A count without `uncounted` leaves it as it was |
-| `sign_off` | `race`, `analyst`, `candidate` | Approves a projection. It's refused unless the race's policy asks for the analyst's role and the candidate meets `project`, and lapses if the candidate falls below `keep` |
+| `sign_off` | `race`, `analyst`, `candidate` | Approves a projection. It's refused unless the candidate meets `project`, and the analyst has `any_role` or a role that the race's policy asks for. It lapses if the candidate falls below `keep` |
 | `withdraw_sign_off` | `race`, `analyst` | Takes that analyst's sign-off back |
 | `recount` | `race` | Starts a recount. It's refused while the race has polls open or a recount under way |
 | `end_recount` | `race` | Ends the race's recount. Nothing else does |
-| `confirm` | `race`, `analyst`, `candidate` | Says that the analyst has seen the final, official result. It's refused if the race's policy doesn't ask for their role, or they have one standing in that race |
+| `confirm` | `race`, `analyst`, `candidate` | Says that the analyst has seen the final, official result. It's refused if they have neither `any_role` nor a role that the race's policy asks for, or they have one standing in that race |
 | `withdraw_confirmation` | `race`, `analyst` | Takes that analyst's confirmation back |
 | `retract` | `race`, `analyst` | Puts the race under review, whether or not it was projected or certified |
 | `correction_aired` | `race` | Says that the race's correction has been read on air |
@@ -107,20 +115,21 @@ fn main() {
 }
 ```
 
-`desk.subjects()` lists everything that has wording. For graphics, read `desk.races`, `desk.chamber.tally()` and `desk.chamber.control`. A race shows its recount in `is_recounting`, and its standing `confirmations` by analyst. The tally counts `too_close` seats, and each party's `certified` seats apart from its `projected` ones. So certifying a projected race returns the tally as changed, though its words are the same. A race's `figures.uncounted` and `figures.uncounted_in(district)` include shortfalls, and `figures.estimates` has the estimates as they were given. `ClockReading` and `ClosingTime` have the same flags as the feed.
+`desk.subjects()` lists everything that has wording. For graphics, read `desk.races`, `desk.chamber.tally()` and `desk.chamber.control`. `desk.roles` has each analyst's own role, and `desk.any_role` has the names of those whose `Analyst` has that flag in the `Setup`. Each standing sign-off and confirmation shows both too. A race shows its recount in `is_recounting`, and its standing `confirmations` by analyst. The tally counts `too_close` seats, and each party's `certified` seats apart from its `projected` ones. So certifying a projected race returns the tally as changed, though its words are the same. A race's `figures.uncounted` and `figures.uncounted_in(district)` include shortfalls, and `figures.estimates` has the estimates as they were given. `ClockReading` and `ClosingTime` have the same flags as the feed.
 
 ## What's proved, and what's tested
 
 The proofs begin at a `Setup` or an `Event` that has already been read, and end at the desk's state, most of its words and the command's writes.
 
 **Proved of `Desk.new`,** when it accepts a setup:
-- The desk has the setup's seats and parties, including who breaks ties, and its roster. Each race has its own policy, candidates, closing times and expected votes, with nothing counted, signed off or confirmed, and no recount.
+- The desk has the setup's seats and parties, including who breaks ties, and its roster, including who has `any_role`. Each race has its own policy, candidates, closing times and expected votes, with nothing counted, signed off or confirmed, and no recount.
 - No two parties, analysts or races have exactly the same name, and nor do two candidates or districts in a race. At most one party breaks ties.
 
 **Proved of a desk, after any events:**
 - No race is too close, leaning, projected or certified before its last polls close, by the desk's clock.
-- A projected race has the required sign-offs for its winner, from separate names on the roster, in their own roles. Every sign-off and confirmation is in a role that its race asks for.
-- A race is certified exactly when a candidate has the required confirmations, from separate names on the roster, in their own roles. While any confirmation stands, the polls have closed, there's no review or recount, nothing is uncounted and nobody is ahead of its candidate.
+- A projected race has the required sign-offs for its winner, from separate names on the roster. Every sign-off and confirmation has the role and the `any_role` that the roster gives its analyst, and is from a stand-in or in a role that its race asks for.
+- A race is certified exactly when a candidate has the required confirmations, from separate names on the roster. While any confirmation stands, the polls have closed, there's no review or recount, nothing is uncounted and nobody is ahead of its candidate.
+- A candidate's sign-offs or confirmations are enough exactly when there's a stand-in among them for each place that the others leave unfilled, with those others counted only in their own roles. So there are always at least as many people as the policy asks for in all, and their order never matters. With no stand-ins, each role needs its full number of its own people.
 - A leaning race meets `lean`, and a projected one meets `keep`. Nobody who is tied or behind meets a margin.
 - Outside a review or a recount, a race that isn't certified leans or is projected as soon as it has all that's needed. No race leans during its recount.
 - A race that would be too early is too close exactly when its polls have closed, and it either has a recount, or has some vote counted and meets `too_close`.
@@ -149,6 +158,6 @@ The proofs begin at a `Setup` or an `Event` that has already been read, and end 
 
 **Checked at run time,** as each value is read or made: votes aren't negative, `lead_points` and `counted` are from 0 to 100, a policy asks for at least one sign-off, and its `keep` asks for no more than its `project`.
 
-**Only tested:** reading the JSON, that a good setup is accepted, the setup's other checks (such as that "Ann" and "ann" are one person), the reason that a refusal gives, that `Desk.apply` returns no subject that didn't change, the rest of the words (the tally, the reason that a correction gives, and the correction about control), and the rest of the command, including what each write holds. Long random nights, with varied districts and tie-breakers, recounts and confirmations, are compared with a separate, slow model. A script runs 650 races and nearly a million counts through the command, and on to recounts and certified results, which takes about a second.
+**Only tested:** reading the JSON, that a good setup is accepted, the setup's other checks (such as that "Ann" and "ann" are one person, and that the roster can meet each policy), the reason that a refusal gives, that `Desk.apply` returns no subject that didn't change, the rest of the words (the tally, the reason that a correction gives, and the correction about control), and the rest of the command, including what each write holds. Long random nights, with varied districts and tie-breakers, recounts, confirmations and stand-ins, are compared with a separate, slow model, and the count of sign-offs with a search of every way to give people their places. A script runs 650 races and nearly a million counts through the command, and on to recounts and certified results, which takes about a second.
 
 The desk trusts its feed for the time, and for who sent each decision. [NOTES.md](NOTES.md) has the choices that were made where the spec is silent.
