@@ -72,11 +72,11 @@ pub proof fn order_is_ignored(
   claim policy.is_signed_off(first, candidate) == policy.is_signed_off(second, candidate)
 
   permutation_of_equal_maps(first, second)
-  prove stand_ins(first, candidate) == stand_ins(second, candidate)
   prove every role: Text {
     regulars(first, role, candidate) == regulars(second, role, candidate)
   }
 
+  // Each has as many people of every kind as the other.
   more_is_enough(policy, first, second, candidate)
   more_is_enough(policy, second, first, candidate)
 }

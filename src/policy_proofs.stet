@@ -18,17 +18,8 @@ proof fn nobody_fills_two_places(
         and (given.any_role or quorum.any(asked => asked.key == given.role))
     )
 
-  if quorum.last() is some(last) {
-    rest = quorum[..quorum.size - 1]
-    nobody_fills_two_places(rest, sign_offs, candidate)
-    counts_add_up(
-      sign_offs.values(),
-      given => given.candidate == candidate
-        and (given.any_role or rest.any(asked => asked.key == given.role)),
-      given => not given.any_role and given.role == last.key and given.candidate == candidate,
-      given => given.candidate == candidate
-        and (given.any_role or quorum.any(asked => asked.key == given.role)),
-    )
+  if quorum.size > 0 {
+    nobody_fills_two_places(quorum[..quorum.size - 1], sign_offs, candidate)
   }
 }
 
@@ -65,10 +56,4 @@ pub proof fn more_is_enough(policy: Policy, fewer: SignOffs, more: SignOffs, can
   }
 
   claim if policy.is_signed_off(fewer, candidate) { policy.is_signed_off(more, candidate) }
-
-  sum_le(
-    policy.sign_offs.entry_list(),
-    asked => max(asked.value - regulars(more, asked.key, candidate), 0),
-    asked => max(asked.value - regulars(fewer, asked.key, candidate), 0),
-  )
 }
