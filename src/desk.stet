@@ -359,8 +359,9 @@ pub fn Desk.apply(edit self, event: Event) -> List<Subject> fails Refusal {
     :update(number, update) => {
       is_changed = update_race(edit @races[number], update) catch e { fail Refusal.not_allowed(e) }
 
-      // Settling this for the one race first keeps the proof about all of them quick.
+      // Settling these for the one race first keeps the proofs about all of them quick.
       prove effects.signers_follow(event, @ballots[number], (old @races)[number], @races[number])
+      prove effects.confirmers_follow(event, @ballots[number], (old @races)[number], @races[number])
       if is_changed { changed.push(:race(number)) }
     }
     :air_control_correction => if not @chamber.correction_aired() {
