@@ -119,17 +119,17 @@ fn main() {
 
 ## What's proved, and what's tested
 
-The proofs begin at a `Setup` or an `Event` that has already been read, and end at the desk's state, most of its words and the command's writes.
+The proofs begin at a `Setup` or an `Event` that has already been read, and end at the desk's state, most of its words and the command's writes. They cover one run with one setup. Replaying a feed with an edited setup judges every line again, so a projection or an owed correction can vanish without a word, and a sign-off that was refused can count.
 
 **Proved of `Desk.new`,** when it accepts a setup:
-- The desk has the setup's seats and parties, including who breaks ties, and its roster, including who has `any_role`. Each race has its own policy, candidates, closing times and expected votes, with nothing counted, signed off or confirmed, and no recount.
+- The desk has the setup's seats and parties, including who breaks ties, and its roster, including who has `any_role`. Each race has the policy, candidates, closing times and expected votes that the setup gives it, with nothing counted, signed off or confirmed, and no recount.
 - No two parties, analysts or races have exactly the same name, and nor do two candidates or districts in a race. At most one party breaks ties.
 
 **Proved of a desk, after any events:**
 - No race is too close, leaning, projected or certified before its last polls close, by the desk's clock.
 - A projected race has the required sign-offs for its winner, from separate names on the roster. Every sign-off and confirmation has the role and the `any_role` that the roster gives its analyst, and is from a stand-in or in a role that its race asks for.
 - A race is certified exactly when a candidate has the required confirmations, from separate names on the roster. While any confirmation stands, the polls have closed, there's no review or recount, nothing is uncounted and nobody is ahead of its candidate.
-- A candidate's sign-offs or confirmations are enough exactly when there's a stand-in among them for each place that the others leave unfilled, with those others counted only in their own roles. So there are always at least as many people as the policy asks for in all, and their order never matters. With no stand-ins, each role needs its full number of its own people.
+- A stand-in fills any one place that a policy asks for, and anyone else fills one place in their own role. A candidate's sign-offs or confirmations are enough exactly when they can fill every place, whatever order they came in.
 - A leaning race meets `lean`, and a projected one meets `keep`. Nobody who is tied or behind meets a margin.
 - Outside a review or a recount, a race that isn't certified leans or is projected as soon as it has all that's needed. No race leans during its recount.
 - A race that would be too early is too close exactly when its polls have closed, and it either has a recount, or has some vote counted and meets `too_close`.
@@ -148,16 +148,23 @@ The proofs begin at a `Setup` or an `Event` that has already been read, and end 
 - Only a race's own `recount` and `end_recount` start and end its recount, and it's never newly projected or certified during one.
 - Only its own `confirm` certifies a race. Its figures and winner then never change, and it only stops being certified with a correction owed, when it's retracted or its polls reopen.
 - A new projection meets `project`. A race only goes under review if it's retracted, or its projection or certified result loses what it needs, and only that race's `end_review` brings it out.
-- A projection, of a race or of control, either stands or becomes a correction, which stays owed until an event says that this very correction was aired. The one exception is a race that's certified for its projected winner. A race's correction records who was named, whether they were certified, and the true cause.
+- A projection, of a race or of control, either stands or becomes a correction, which stays owed until that race's `correction_aired`, or for control a `control_correction_aired`. The one exception is a race that's certified for its projected winner. A race's correction records who was named, whether they were certified, and the true cause.
 - Every change to a race's status or recount, the tally or control is among the subjects that are returned.
 - No event crashes the desk, except by overflow when votes are summed or compared with a margin or `too_close`. That arithmetic has 128 bits, and is checked at run time.
 
 **Proved of the words:** a correction is given exactly while one is owed. A race's permitted words name no candidate while its polls are open, or while it's too early, too close or under review. They end with the recount's sentence exactly during one. A lean, a projection, a certified result and a race's correction each name the right candidate and their party. Only a projection is worded as one, and only a certified race's winner is said to have won. The permitted words only give control to the party that's projected to have it, and call it too close exactly when it is.
 
-**Proved of the command:** an event that changes something is followed by a write, and once a write has failed it takes no more events.
+**Proved of the command:** an event that changes a race's status or recount, the tally or control is followed by a write. Once a write has failed, the command takes no more events.
 
-**Checked at run time,** as each value is read or made: votes aren't negative, `lead_points` and `counted` are from 0 to 100, a policy asks for at least one sign-off, and its `keep` asks for no more than its `project`.
+**Checked at run time,** as each value is read or made: votes aren't negative, `lead_points`, `counted` and `too_close` are from 0 to 100, a policy asks for at least one sign-off, and its `keep` asks for no more than its `project`.
 
-**Only tested:** reading the JSON, that a good setup is accepted, the setup's other checks (such as that "Ann" and "ann" are one person, and that the roster can meet each policy), the reason that a refusal gives, that `Desk.apply` returns no subject that didn't change, the rest of the words (the tally, the reason that a correction gives, and the correction about control), and the rest of the command, including what each write holds. Long random nights, with varied districts and tie-breakers, recounts, confirmations and stand-ins, are compared with a separate, slow model, and the count of sign-offs with a search of every way to give people their places. A script runs 650 races and nearly a million counts through the command, and on to recounts and certified results, which takes about a second.
+**Only tested:**
+- Reading the JSON.
+- That a good setup is accepted, and the setup's other checks, such as that "Ann" and "ann" are one person, and that the roster can meet each policy.
+- The reason that a refusal gives, and that `Desk.apply` returns no subject that didn't change.
+- The rest of the words: the tally, which of "too early" and "under review" is said of a race, the reason that a correction gives, and the correction about control.
+- The rest of the command, including what each write holds, and that it comes at once.
+
+Long random nights, with varied districts and tie-breakers, recounts, confirmations and stand-ins, are compared with a separate, slow model, and the count of sign-offs with a search of every way to give people their places. A script runs 650 races and nearly a million counts through the command, and on to recounts and certified results, which takes about a second.
 
 The desk trusts its feed for the time, and for who sent each decision. [NOTES.md](NOTES.md) has the choices that were made where the spec is silent.
