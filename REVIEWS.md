@@ -25,3 +25,26 @@ The owner has already accepted these, and they still behave as NOTES.md says:
 - A sign-off that's delivered again after its withdrawal projects the race. A second `correction_aired` likewise clears a later correction.
 - A count with an unlisted write-in is refused whole, so a projection that it would overturn stands.
 - "Sam", listed again with a Cyrillic "а", is two people. With `any_role` on both, that one person can now call a race alone.
+
+## 2027-01-08, a second look, where the first didn't
+
+**No bug was found.**
+
+### What was tried
+- 1,500 random setups with no stand-in, against a build from before `any_role`. The 982 that were accepted each ran 500 events, and the script, the reason for each refusal and the exit code all agreed. Blanking a feed's refused lines never changed its script.
+- A live feed: standard input and a named pipe that were idle for five minutes, a reader that stalled for two, non-blocking pipes, signals, and a closed or full standard error. Also a feed file that was linked, replaced, extended or emptied while it was read. An emptied file and a reset connection are reported, with exit code 2.
+- Other ways to write the same thing: 28 forms of a time, 30 of a count or a percentage, members in any order, byte-order marks, CR LF, and names that look like JSON or like the command's own messages. Each was read rightly or refused.
+- The library from another project: a `Setup` and every kind of `Event` that are saved as JSON replay to the same script, a copy of a desk is independent, and a caller's edits to a desk's figures, chamber or stand-ins don't compile.
+- Other kinds of size: 1,033 candidates, 750 parties, 200 sign-offs in each of 435 races, and an extension for each of 100,000 districts. Each took under 2 s.
+
+### More gaps for the owner to decide
+Each was seen, and none breaks a stated rule. The setup, the times and "the clear lead" are as above.
+
+6. **A wrong offset in the setup calls a race while people are voting.** Give Hills a `polls_close` of `2026-11-03T21:00:00Z`, with `Z` for `-05:00`. At clock 20:00, Port has the clear lead's count, and Ann and Ed sign off: Boyd is projected an hour early, with exit code 0. `earlier` catches this slip in the feed, but nothing does in the setup, and the command never shows the closing times that it read. Likewise, with Port's `expected_votes` as 100 for 10000, Hills's 2100, 1900 alone lets them project Ames, and Harbor's control.
+7. **A refused line that would have stopped a call leaves no trace in the script.** Only standard error says so, and the exit code once the feed ends.
+   - At clock 20:00, Port has the clear lead's count, and Ann and Ed sign off. Hills is extended to `2026-11-03T23:00-05:00`, which is refused for having no seconds. Clock 21:00 projects Boyd.
+   - Once Boyd is projected, a `retract` with an extra `"reason"` is refused, and the projection stands. So is a good `retract` that's appended to a feed whose last line was cut short, as after a crash.
+8. **"Write-in" is treated as one person.** List it in South, as NOTES.md advises. At clock 21:00, Valley counts 4000, 3000, 500 and 4500 write-ins, with `uncounted` 0. The words are "South is leaning to Write-in (Independent)." If those votes are split among several people, so that Cruz has won, a sign-off and a confirmation for Cruz are still refused.
+9. **A landslide can be "too close to call".** The setup accepts a `too_close` below `lean`'s `counted`. With 50 and 75, at clock 21:00, Valley counts 5900, 100, 0 with `uncounted` 6000: "South is too close to call."
+10. **A restart prints withdrawn projections again.** Replay the clear lead, Ann's and Ed's sign-offs, a `retract` and its `correction_aired`. "We project that Boyd (Meadow) will win North." and "CORRECTION OWED" are both printed as they first were. Nothing marks where a replay has caught up, so whatever follows the script would take them as new.
+11. **If nobody reads standard error, the script stops.** With standard error on a pipe that wasn't being read, 50,000 refused lines held back a later `retract` for the 70 s until it was. Nothing was lost, but the projection stood meanwhile.
