@@ -228,6 +228,59 @@ test "a count that breaks a tie only takes away the confirmations of whoever fal
   expect desk.races[1].confirmations.keys() == ["Ann"]
 }
 
+test "a confirmation that was given before any count doesn't certify the first one" {
+  var desk = Desk.new(demo_setup())
+  _ = desk.clock("21:00")
+  _ = desk.estimate_valley(0)
+  _ = desk.confirm("Ann", "Cruz")
+  _ = desk.valley(10, 5, 0)
+  expect desk.confirm("Ed", "Cruz") == []
+  expect desk.south() == "South is leaning to Cruz (Harbor). That is not a projection."
+
+  _ = desk.valley(5000, 6000, 0)
+  expect desk.confirm("Ann", "Diaz") == []
+  expect desk.confirm("Ed", "Diaz").has(diaz_has_won)
+}
+
+test "a confirmation lapses for good when anyone's votes change" {
+  var desk = close_night()
+  _ = desk.confirm("Ann", "Diaz")
+  _ = desk.valley(5500, 5520, 981)
+  _ = desk.valley(5500, 5520, 980)
+  expect desk.confirm("Ed", "Diaz") == []
+  expect desk.confirm("Ann", "Diaz").has(diaz_has_won)
+}
+
+test "a confirmation outlasts the same count, an estimate of 0 and another race's count" {
+  var desk = Desk.new(demo_setup())
+  _ = desk.clock("21:00")
+  _ = desk.valley(5500, 5520, 980)
+  _ = desk.confirm("Ann", "Diaz")
+  _ = desk.valley(5500, 5520, 980)
+  _ = desk.estimate_valley(0)
+  _ = desk.port(2000, 8000)
+  expect desk.confirm("Ed", "Diaz").has(diaz_has_won)
+}
+
+test "a first count of no votes changes nobody's votes" {
+  var desk = Desk.new(demo_setup())
+  _ = desk.clock("21:00")
+  _ = desk.estimate_valley(0)
+  _ = desk.confirm("Ann", "Diaz")
+  _ = desk.valley(0, 0, 0)
+  expect desk.confirm("Ed", "Diaz").has(diaz_has_won)
+}
+
+test "a count that ends a confirmation leaves the sign-offs standing" {
+  var desk = close_night()
+  _ = desk.valley(5000, 6020, 980)
+  _ = desk.sign_off("Ann", "Diaz")
+  _ = desk.confirm("Ann", "Diaz")
+  _ = desk.valley(5001, 6019, 980)
+  expect desk.races[1].confirmations.is_empty()
+  expect desk.sign_off("Ed", "Diaz").has("We project that Diaz (Meadow) will win South.")
+}
+
 fn certified_night() -> Desk {
   var desk = close_night()
   for analyst in ["Ann", "Bo", "Ed"] { _ = desk.confirm(analyst, "Diaz") }
