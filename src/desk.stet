@@ -268,6 +268,13 @@ pub fn Desk.apply(edit self, event: Event) -> List<Subject> fails Refusal {
     }
   }
 
+  // No confirmation is carried over to other votes, so everyone whose confirmation certifies a race
+  // gave it on the votes that stand.
+  claim every number, was in old @races {
+    race = @races[number]
+    race.confirmations.is_empty() or race.figures.totals == was.figures.totals
+  }
+
   // Only a race's own `recount` and `end_recount` start and end its recount.
   claim if succeeds {
     every number, was in old @races {

@@ -55,6 +55,7 @@ type ModelRace {
   closes: List<Int> = [2, 1],
   signed: List<(Text, Int)> = [],
   confirmed: List<(Text, Int)> = [],
+  totals_seen: Map<Text, List<Int>> = Map(),  // by each analyst, when they last confirmed
   winner: Int? = none,
   is_certified: Bool = false,
   is_under_review: Bool = false,
@@ -73,6 +74,7 @@ fn ModelRace.estimate(edit self, place: Int, left: Int) {
   @votes_at_estimate[place] = @votes[place]
 }
 
+fn ModelRace.totals(self) -> List<Int> { [0, 1].map(who => @votes.sum(count => count[who])) }
 fn ModelRace.lead(self, who: Int) -> Int { @votes.sum(count => count[who] - count[1 - who]) }
 fn ModelRace.can_keep(self, who: Int) -> Bool { @lead(who) * 2 > @left() }
 
@@ -118,7 +120,8 @@ fn ModelRace.start_review(edit self) {
 
 fn ModelRace.settle(edit self, now: Int, seniors: [Text]) {
   @signed = @signed.filter(given => @can_keep(given.1))
-  @confirmed = @confirmed.filter(given => @can_confirm(given.1, now))
+  @confirmed =
+    @confirmed.filter(given => @can_confirm(given.1, now) and @totals_seen[given.0] == @totals())
   for who in 0..2 {
     if is_approved(@confirmed, who, seniors) {
       @winner = who
@@ -267,7 +270,11 @@ fn Model.step_in(edit self, number: Int, edit rng: random.Rng) -> (Event, Bool) 
     69..=99 => {
       who = rng.below(2)
       is_accepted = model.can_confirm(who, @now) and not model.has_confirmed(analyst)
-      if is_accepted { model.confirmed.push((analyst, who)) }
+      if is_accepted {
+        model.confirmed.push((analyst, who))
+        model.totals_seen[analyst] = model.totals()
+      }
+
       (:confirm(events.Confirmation { race, analyst, candidate: "{who}" }), is_accepted)
     }
     else => {
