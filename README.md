@@ -86,7 +86,7 @@ A race that would be too early is **too close** once its polls have closed, some
 
 During a **recount**, the race's permitted words end with "A recount is under way." It neither leans nor is newly projected. Unless it's already projected, is under review or has polls open again, it's too close, whatever its figures. Counts and sign-offs go on as usual, and a projection stands or falls by the usual rules, so ending a recount can project the race at once.
 
-A **confirmation** needs no margin. It needs closed polls, no review, no recount, nothing uncounted, and nobody ahead of the candidate, since officials may settle a tie by lot. It lapses for good once any of those stops being so. A race with no vote counted and nothing uncounted can be confirmed, since officials sometimes declare a winner without a count. Confirmations and sign-offs never count for each other.
+A **confirmation** needs no margin. It needs closed polls, no review, no recount, nothing uncounted, and nobody ahead of the candidate, since officials may settle a tie by lot. It lapses for good once any of those stops being so, or a count changes any candidate's votes in that race. A district with no count has no votes, and the same count again changes nothing. A race with no vote counted and nothing uncounted can be confirmed, since officials sometimes declare a winner without a count. Confirmations and sign-offs never count for each other.
 
 A race is **certified** once one candidate has confirmations from as many people in each role as `sign_offs` asks for. Its seat counts as a projected one in the tally's words and for control, and going from projected to certified owes no correction. It then refuses every line that names it except `retract`, so that a stale count can't undo it. To change its figures or recount it, retract it first. A retraction, or a clock that's set back so that its polls reopen, puts it under review and owes one correction.
 
@@ -144,7 +144,7 @@ The proofs begin at a `Setup` or an `Event` that has already been read, and end 
 - Apart from the clock, an event leaves every race that it doesn't name as it was. No event changes the parties, the roster or a policy.
 - A count, an estimate or a closing time replaces that district's previous one, and nothing else changes them. Each candidate gets the votes that were sent under their name, and each estimate belongs to the count that stood when it was given.
 - A sign-off only comes from an event with that analyst, race and candidate. It stands until they withdraw it, the candidate falls below `keep` or the race goes under review, and then it's gone.
-- A confirmation only comes from a `confirm` with that analyst, race and candidate. It stands until they withdraw it or it loses what it needs, and then it's gone.
+- A confirmation only comes from a `confirm` with that analyst, race and candidate. It stands until they withdraw it, it loses what it needs or any candidate's votes in the race change, and then it's gone. So everyone whose confirmation certifies a race gave it on the votes that stand.
 - Only a race's own `recount` and `end_recount` start and end its recount, and it's never newly projected or certified during one.
 - Only its own `confirm` certifies a race. Its figures and winner then never change, and it only stops being certified with a correction owed, when it's retracted or its polls reopen.
 - A new projection meets `project`. A race only goes under review if it's retracted, or its projection or certified result loses what it needs, and only that race's `end_review` brings it out.

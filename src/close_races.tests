@@ -219,13 +219,14 @@ test "a confirmation lapses for good once it couldn't be given" {
   expect desk.races[1].confirmations.keys() == ["Ed"]
 }
 
-test "a count that breaks a tie only takes away the confirmations of whoever falls behind" {
+test "a count that breaks a tie takes away the confirmations of both candidates" {
   var desk = close_night()
-  _ = desk.confirm("Ann", "Diaz")
   _ = desk.valley(5510, 5510, 980)
+  _ = desk.confirm("Ann", "Diaz")
   _ = desk.confirm("Bo", "Cruz")
+  expect desk.races[1].confirmations.keys() == ["Ann", "Bo"]
   _ = desk.valley(5509, 5511, 980)
-  expect desk.races[1].confirmations.keys() == ["Ann"]
+  expect desk.races[1].confirmations.is_empty()
 }
 
 test "a confirmation that was given before any count doesn't certify the first one" {

@@ -142,7 +142,9 @@ pub spec fn confirmers_follow(event: Event, ballot: Ballot, was: Race, race: Rac
     race.confirmations.has(analyst) == match event {
       :confirm(sent) if sent.race == ballot.name and sent.analyst == analyst => true
       :withdraw_confirmation(sent) if sent.race == ballot.name and sent.analyst == analyst => false
-      else => was.confirmations.get(analyst) is some(given) and race.is_final_for(given.candidate)
+      else => was.confirmations.get(analyst) is some(given)
+        and race.is_final_for(given.candidate)
+        and race.figures.totals == was.figures.totals
     }
   }
 }

@@ -93,6 +93,7 @@ pub fn Figures.replace_count(edit self, district: District, count: [Votes]) {
 
   claim @estimates == old @estimates and @totals.size == (old @totals).size
   claim @baselines == old @baselines
+  claim (@totals == old @totals) == (count == (old @counts)[district])
 
   prove every candidate, total in @totals { 0 <= total <= @counts.size * Int.max_value() } by {
     sum_bounds(@counts, row => row.get(candidate) else 0, 0, Int.max_value())

@@ -298,7 +298,8 @@ internal fn Race.apply(edit self, update: Update) fails Refusal {
       == ((fails or update != :withdraw_sign_off(analyst)) and @upholds(given))
   }
 
-  // The same goes for a confirmation, which stands for just as long as the result is final.
+  // The same goes for a confirmation, which stands for just as long as the result is final and the
+  // votes stay as they were.
   claim every analyst, given in @confirmations {
     (old @confirmations).get(analyst) == given or update == :confirm(analyst, given)
   }
@@ -311,9 +312,13 @@ internal fn Race.apply(edit self, update: Update) fails Refusal {
   claim if succeeds {
     every analyst, given in old @confirmations {
       (@confirmations.get(analyst) == given)
-        == (update != :withdraw_confirmation(analyst) and @is_final_for(given.candidate))
+        == (update != :withdraw_confirmation(analyst)
+          and @is_final_for(given.candidate)
+          and @figures.totals == old @figures.totals)
     }
   }
+
+  claim @confirmations.is_empty() or @figures.totals == old @figures.totals
 
   // Counts and estimates go to the district that they name.
   claim if succeeds and update is :count(district, count, _) { @figures.counts[district] == count }
@@ -328,6 +333,7 @@ internal fn Race.apply(edit self, update: Update) fails Refusal {
   }
 
   // No other update touches a district's count, its estimate or its closing time.
+  claim update is :count(_, _, _) or identical(@figures.totals, old @figures.totals)
   claim every district, count in @figures.counts {
     count == (old @figures.counts)[district]
       or (update is :count(named, _, _) and named == district)
@@ -365,6 +371,8 @@ internal fn Race.apply(edit self, update: Update) fails Refusal {
     :clock(now) => @polls.set_clock(now)
     :polls_close(district, close) => @polls.reschedule(district, close)
     :count(district, count, uncounted) => {
+      // A confirmation is of the votes that its analyst saw.
+      if count != @figures.counts[district] { @confirmations.clear() }
       @figures.replace_count(district, count)
       if uncounted is some(left) { @figures.replace_estimate(district, left) }
     }
