@@ -73,8 +73,12 @@ fn Desk.decide(edit self, analyst: Str, kind: Str, race: Str = "South") -> List<
 fn Desk.south(self) -> Text { wording.about(self, :race(1)).permitted }
 fn Desk.control(self) -> Text { wording.about(self, :control).permitted }
 
-fn desk_too_close_at(percent: Str) -> Desk {
-  text = demo_setup_json.replace(`"lean":`, "\"too_close\": {percent}, \"lean\":")
+const demo_lean = `"lead_points": 3, "counted": 25`
+
+fn desk_too_close_at(percent: Str, lean: Str = demo_lean) -> Desk {
+  text = demo_setup_json
+    .replace(`"lean":`, "\"too_close\": {percent}, \"lean\":")
+    .replace(demo_lean, lean)
   Desk.new(json.decode_strict<Setup>(text))
 }
 
@@ -103,6 +107,35 @@ test "a race isn't too close until some vote is counted" {
   expect desk.clock("20:00") == []
   expect desk.valley(0, 0, 0) == []
   expect desk.valley(1, 1, 0).has(south_too_close)
+}
+
+test "a landslide that can't lean yet is too early, and not too close, except in a recount" {
+  var desk = desk_too_close_at("50", lean: `"lead_points": 3, "counted": 75`)
+  _ = desk.clock("21:00")
+  expect desk.valley(5900, 100, 0, uncounted: 6000) == []
+  expect desk.south() == south_too_early
+
+  close_tally = "{seats} Harbor 2, Meadow 1, Independent 0. Too early: 1. Too close: 1. Total: 5."
+  expect desk.valley(3089, 2911, 0, uncounted: 6000) == [south_too_close, close_tally]
+  expect desk.valley(3090, 2910, 0, uncounted: 6000)
+    == [south_too_early, "{seats} Harbor 2, Meadow 1, Independent 0. Too early: 2. Total: 5."]
+  expect desk.tell("recount") == ["{south_too_close} {recounting}", close_tally]
+}
+
+test "a lead is measured by lean's votes too, whatever is left to count, and control follows" {
+  var desk = desk_too_close_at("50", lean: `"lead_votes": 100, "lead_over_uncounted": 100`)
+  _ = desk.clock("21:00")
+  _ = desk.port(2000, 8000)
+  for analyst in ["Ann", "Ed"] { _ = desk.sign_off(analyst, "Boyd", "North") }
+  expect desk.valley(1, 3000, 3099, uncounted: 6000).has(control_too_close)
+  expect desk.valley(1, 3000, 3100, uncounted: 6000).has(control_too_early)
+}
+
+test "a tie is too close, even if lean asks for no lead" {
+  var desk = desk_too_close_at("50", lean: `"counted": 75`)
+  _ = desk.clock("21:00")
+  expect desk.valley(0, 3000, 3000, uncounted: 6000).has(south_too_close)
+  expect desk.valley(0, 3000, 3001, uncounted: 6000).has(south_too_early)
 }
 
 test "one uncounted vote isn't lost among the largest counts" {
