@@ -50,6 +50,17 @@ pub fn Margin.met_by(self, figures: Figures) -> Candidate? {
   leader
 }
 
+// Whether the candidate is as far ahead as this margin asks, however much is left to count.
+pub spec fn has_lead(figures: Figures, margin: Margin, candidate: Int) -> Bool {
+  0 <= candidate < figures.totals.size and every rival, rival_votes in figures.totals {
+    lead = figures.totals[candidate] - rival_votes
+    rival == candidate
+      or (lead > 0
+        and lead >= margin.lead_votes
+        and lead * 10_000 >= margin.lead_points.units * figures.totals.sum())
+  }
+}
+
 pub spec fn has_counted(figures: Figures, share: Percent) -> Bool {
   counted = figures.totals.sum()
   counted > 0 and counted * 10_000 >= share.units * (counted + figures.uncounted)

@@ -101,6 +101,7 @@ fn ModelRace.leans_to(self, who: Int, now: Int) -> Bool {
 fn ModelRace.is_too_close(self, now: Int, percent: Int) -> Bool {
   counted = @votes.sum(count => count.sum())
   if @is_recounting { return @is_closed(now) }
+  if [0, 1].any(who => @lead(who) > 0 and @lead(who) * 10 >= counted) { return false }
   @is_closed(now) and counted > 0 and 100 * counted / (counted + @left()) >= percent
 }
 

@@ -85,6 +85,11 @@ pub type Race {
         and (@is_recounting or margins.has_counted(@figures, @policy.too_close)))
   }
 
+  // Outside a recount, it's only called too close if it's close by the team's own measure.
+  claim if @status is :too_close and not @is_recounting {
+    every candidate: Candidate { not margins.has_lead(@figures, @policy.lean, candidate) }
+  }
+
   // Only a recount holds a race back once it has what a lean or a projection needs.
   claim if @status is :too_early | :too_close and @polls.are_closed() and not @is_recounting {
     every candidate: Candidate { not margins.meets(@figures, @policy.lean, candidate) }
