@@ -41,7 +41,7 @@ The `policy`, which a race can replace with its own, gives the `sign_offs` that 
 
 A tie meets no margin, and an unopposed candidate meets them all.
 
-A policy may also have `too_close`, a percentage like `counted`, which is 100 if it's left out. It's how much has to be counted for a race to be too close to call, and not too early.
+A policy may also have `too_close`, a percentage like `counted`, which is 100 if it's left out. It's how much has to be counted for a narrow race to be too close to call, and not too early.
 
 ### Standing in for any role
 
@@ -82,7 +82,7 @@ Control is projected when a party's holdovers and its projected and certified se
 
 ### Close races, recounts and certified results
 
-A race that would be too early is **too close** once its polls have closed, some vote is counted, and at least `too_close` percent of its counted and uncounted votes is counted. It counts for no party. Control is too close to call, and not too early to say, when every race is projected, certified or too close.
+A race that would be too early is **too close** once its polls have closed, some vote is counted, and at least `too_close` percent of its counted and uncounted votes is counted. But it stays too early if its leader meets `lean`'s `lead_votes` and `lead_points`, and a tie has no leader. A race that's too close counts for no party. Control is too close to call, and not too early to say, when every race is projected, certified or too close.
 
 During a **recount**, the race's permitted words end with "A recount is under way." It neither leans nor is newly projected. Unless it's already projected, is under review or has polls open again, it's too close, whatever its figures. Counts and sign-offs go on as usual, and a projection stands or falls by the usual rules, so ending a recount can project the race at once.
 
@@ -132,7 +132,7 @@ The proofs begin at a `Setup` or an `Event` that has already been read, and end 
 - A stand-in fills any one place that a policy asks for, and anyone else fills one place in their own role. A candidate's sign-offs or confirmations are enough exactly when they can fill every place, whatever order they came in.
 - A leaning race meets `lean`, and a projected one meets `keep`. Nobody who is tied or behind meets a margin.
 - Outside a review or a recount, a race that isn't certified leans or is projected as soon as it has all that's needed. No race leans during its recount.
-- A race that would be too early is too close exactly when its polls have closed, and it either has a recount, or has some vote counted and meets `too_close`.
+- A race that would be too early is too close exactly when its polls have closed, and it either has a recount, or has some vote counted, meets `too_close` and has no leader who meets `lean`'s `lead_votes` and `lead_points`.
 - The totals hold each district's latest count, estimate and shortfall exactly once.
 - Until a district gets a new estimate, its counted and uncounted votes never add up to less than they did when the last one was given, and its uncounted votes are never fewer than that estimate.
 - A race that's too close or under review counts for no party, and the seat categories add up to the chamber's size.

@@ -61,6 +61,12 @@ pub spec fn has_lead(figures: Figures, margin: Margin, candidate: Int) -> Bool {
   }
 }
 
+pub fn Margin.is_lead_met_by_anyone(self, figures: Figures) -> Bool {
+  claim result == any candidate: Candidate { has_lead(figures, self, candidate) }
+
+  Margin { lead_votes: @lead_votes, lead_points: @lead_points }.met_by(figures) is not none
+}
+
 pub spec fn has_counted(figures: Figures, share: Percent) -> Bool {
   counted = figures.totals.sum()
   counted > 0 and counted * 10_000 >= share.units * (counted + figures.uncounted)

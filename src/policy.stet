@@ -15,7 +15,7 @@ pub data Policy {
   project: Margin,  // to sign off on a race, and to project it
   keep: Margin,     // for sign-offs and a projection to stand afterward
   sign_offs: Quorum,
-  too_close: Percent = 100,  // With this much counted, a race is too close and not too early.
+  too_close: Percent = 100,  // With this much counted, a narrow race is too close, not too early.
 } where keep.asks_no_more_than(project), "keep can't ask for more than project does"
 
 pub Policy is Json

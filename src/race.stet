@@ -78,11 +78,14 @@ pub type Race {
   }
 
   // With no lean or projection, it's too close exactly when its polls have closed, and it has a
-  // recount or enough counted.
+  // recount, or enough counted and nobody as far ahead as `lean` asks.
   claim if @status is :too_early | :too_close {
     (@status is :too_close)
       == (@polls.are_closed()
-        and (@is_recounting or margins.has_counted(@figures, @policy.too_close)))
+        and (@is_recounting
+          or (margins.has_counted(@figures, @policy.too_close) and every candidate: Candidate {
+            not margins.has_lead(@figures, @policy.lean, candidate)
+          })))
   }
 
   // Outside a recount, it's only called too close if it's close by the team's own measure.
@@ -532,6 +535,7 @@ fn next_status(
       }
 
       if policy.lean.met_by(figures) is some(leader) { return :leaning(leader) }
+      if policy.lean.is_lead_met_by_anyone(figures) { return :too_early }
       if margins.count_reaches(figures, policy.too_close) { :too_close } else { :too_early }
     }
   }
