@@ -192,3 +192,44 @@ test "a damaged setup or feed never crashes it" (position: u16, new_byte: u8, is
     expect run_command("setup night").exit_code <= if is_setup { 2 } else { 1 }
   })
 }
+
+// Boyd is projected in North.
+const call: List<Text> = [
+  `{"type":"clock","now":"2026-11-03T21:00:00-05:00"}`,
+  `{"type":"count","race":"North","district":"Port","votes":{"Ames":2000,"Boyd":8000},"uncounted":0}`,
+  `{"type":"sign_off","race":"North","analyst":"Ann","candidate":"Boyd"}`,
+  `{"type":"sign_off","race":"North","analyst":"Ed","candidate":"Boyd"}`,
+]
+
+const cut_short = `{"type":"retract","ra`
+const boyd_wins = "We project that Boyd (Meadow) will win North.\n"
+
+fn joined(lines: [Text]) -> Text { lines.map(line => "{line}\n").join("") }
+
+fn notice_of(line: Int) -> Text {
+  "NOT FOR AIR: Line {line} was refused, and changed nothing.\n"
+}
+
+fn refusal_of(line: Int) -> Text { "== After line {line}\n{notice_of(line)}" }
+
+test "a retraction that's cut short shows in the script at once" with scenarios {
+  with_tool(() => {
+    command = start_command("setup")
+    command.type_text(joined(call + [cut_short]))
+    expect becomes_true(1s, () => command.stdout().ends_with(refusal_of(5)))
+
+    run = run_command("setup", input: joined(call) + cut_short)
+    expect run.exit_code == 1
+    expect run.stdout.contains("{refusal_of(5)}== At the end\n{boyd_wins}")
+  })
+}
+
+test "a mistyped extension shows in the script, and holds back no call" with scenarios {
+  extension =
+    `{"type":"polls_close","race":"North","district":"Hills","at":"2026-11-03T23:00-05:00"}`
+  input = joined(call).replace("T21:00", "T20:00") + joined([extension, call[0]])
+  with_tool(() => {
+    expect run_command("setup", input: input).stdout
+      .contains("{refusal_of(5)}== After line 6\n{boyd_wins}")
+  })
+}
