@@ -1,6 +1,7 @@
 // These tests run the real main on a simulated machine.
+import random
 import server/scenarios { CommandResult, becomes_true, run_command, start_command, write_file }
-import ../samples { demo_setup_json }
+import ../samples { demo_setup, demo_setup_json }
 
 const night: Str = embed "../../demo/night.jsonl"
 const script: Str = embed "../../demo/script.txt"
@@ -97,11 +98,14 @@ test "a sign-off under a misspelled role is reported, with the role" with scenar
   })
 }
 
+fn ending(output: Str) -> Str {
+  output.cut_text("== At the end\n").1 else panic("a script has an end")
+}
+
 test "a correction that wasn't aired is still owed at the end" with scenarios {
   with_tool(() => {
     output = run_command("setup", input: night.lines()[..7].join("\n")).stdout
-    ending = output.cut_text("== At the end\n").1 else panic("a script has an end")
-    expect ending.count("CORRECTION OWED: ") == 2
+    expect ending(output).count("CORRECTION OWED: ") == 2
   })
 }
 
@@ -231,5 +235,66 @@ test "a mistyped extension shows in the script, and holds back no call" with sce
   with_tool(() => {
     expect run_command("setup", input: input).stdout
       .contains("{refusal_of(5)}== After line 6\n{boyd_wins}")
+  })
+}
+
+// One of the demo's nights, with some lines lost, and others that are blank, wrong, damaged or out
+// of their order.
+fn untidy_night(edit rng: random.Rng) -> List<Text> {
+  any_line = "{night}{close_night}".lines()
+  var lines = List<Text>()
+  for line in if rng.below(2) == 0 { night.lines() } else { close_night.lines() } {
+    match rng.below(16) {
+      0 => continue
+      1 => lines.push(" ".repeat(rng.below(2)))
+      2 => lines.push(BadLine.all[rng.below(BadLine.all.size)].text)
+      3 => lines.push(line[..rng.below(line.size)])
+      4 | 5 => lines.push(any_line[rng.below(any_line.size)])
+      else => {}
+    }
+
+    lines.push(line)
+  }
+
+  lines
+}
+
+// The numbers of the lines that the library refuses.
+fn refused_lines(setup: Setup, lines: [Text]) -> List<Int> {
+  var desk = Desk.new(setup), refused = List<Int>()
+  for at, line in lines {
+    if not line.is_blank() {
+      _ = samples.feed(edit desk, line) catch _ { refused.push(at + 1) }
+    }
+  }
+
+  refused
+}
+
+// What a script has under this line's heading, with the heading.
+fn words_after(line: Int, output: Str) -> Text {
+  heading = "== After line {line}\n"
+  rest = output.cut_text(heading).1 else return ""
+  heading + rest.cut_text("== ").0
+}
+
+test "the script has a notice in place of each refused line, and nothing else of it" (seed: u64)
+    with scenarios {
+  var rng = random.new(seed)
+  lines = untidy_night(edit rng)
+  refused = refused_lines(demo_setup(), lines)
+  var blanked = copy lines
+  for line in refused { blanked[line - 1] = "" }
+  with_tool(() => {
+    clean = run_command("setup", input: joined(blanked)).stdout
+    var expected = copy script.cut_text("== After").0
+    for line in 1..=lines.size {
+      expected.add(if refused.has(line) { refusal_of(line) } else { words_after(line, clean) })
+    }
+
+    run = run_command("setup", input: joined(lines))
+    expect run.stdout == "{expected}== At the end\n{ending(clean)}"
+    expect run.stderr.lines().size == refused.size
+    expect run.exit_code == if refused.is_empty() { 0 } else { 1 }
   })
 }
