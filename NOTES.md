@@ -24,6 +24,7 @@ None. The owner's answers to the earlier ones are among the rules below.
 18. Someone without `any_role` only ever counts in their own role. So with nobody marked `any_role`, each role needs its full number of its own people.
 19. Whether the standing sign-offs or confirmations are enough never depends on the order in which they were given.
 20. Everyone whose confirmation certifies a race gave it on the votes that stand.
+21. Every refused line shows in the script, and none of its text does.
 
 ## Other rules
 - A control correction doesn't wait for its race's, or the other way round. Each is marked as aired separately.

@@ -24,7 +24,14 @@ A second feed, [demo/close-night.jsonl](demo/close-night.jsonl), uses the same s
     == After line 16
     Cruz (Harbor) has won South. The result is certified.
 
-With no feed file it follows standard input, and answers each line as it arrives. It saves nothing, so keep the feed in a file, and replay it to restart. A line that's refused is reported on standard error and changes nothing, and the feed goes on. The exit code is 0, or 1 if a line was refused, or 2 if the setup is wrong or a file can't be read. If the script can't be written, as when the disk is full or its reader has gone, the command says so and stops at once, with 3.
+With no feed file it follows standard input, and answers each line as it arrives. It saves nothing, so keep the feed in a file, and replay it to restart.
+
+A line that's refused changes nothing, and the feed goes on. Standard error says why, and the script gets a notice at once, with none of the line's text:
+
+    == After line 5
+    NOT FOR AIR: Line 5 was refused, and changed nothing.
+
+The exit code is 0, or 1 if a line was refused, or 2 if the setup is wrong or a file can't be read. If the script can't be written, as when the disk is full or its reader has gone, the command says so and stops at once, with 3.
 
 ## The setup
 

@@ -47,8 +47,13 @@ fn follow(edit desk: Desk, feed: cli.File?) -> u8 {
     }
   }
 
+  // Nor is a line lost in silence.
+  claim if succeeds {
+    after take_line(line_number: refused) returned none { print_notice(refused) returned _ }
+  }
+
   claim before Desk.apply { io.write_stdout never failed }
-  claim if succeeds { print_script never failed }
+  claim if succeeds { write never failed }
 
   reader = io.reader_or_stdin(feed?.path())
   print_script("At the start", desk, desk.subjects())
@@ -56,12 +61,9 @@ fn follow(edit desk: Desk, feed: cli.File?) -> u8 {
   var exit_code: u8 = 0, line_number = 0, tally_words = calldesk.about(desk, :tally)
   reader.each_line(line => {
     line_number += 1
-    if line.trim().is_empty() { return }
-    changed = desk.apply(json.decode_strict<Event>(line)) catch e {
-      // The JSON reader sees one line at a time, so the line number that it may give is always 1.
-      reason = "{e}"
-      exit_code =
-        report(exit_refused, "line {line_number} is refused: {reason.trim_prefix("line 1: ")}")
+    changed = take_line(edit desk, line_number, line) else {
+      exit_code = exit_refused
+      print_notice(line_number)
       return
     }
 
@@ -81,6 +83,34 @@ fn follow(edit desk: Desk, feed: cli.File?) -> u8 {
   exit_code
 }
 
+// Returns the subjects that the line changed. If it's refused, this reports why and returns none.
+fn take_line(edit desk: Desk, line_number: Int, line: [u8]) -> List<Subject>? {
+  claim (result is none) == (apply_line failed _)
+
+  apply_line(edit desk, line) catch e {
+    // The JSON reader sees one line at a time, so the line number that it may give is always 1.
+    reason = "{e}"
+    _ = report(exit_refused, "line {line_number} is refused: {reason.trim_prefix("line 1: ")}")
+    return none
+  }
+}
+
+fn apply_line(edit desk: Desk, line: [u8]) -> List<Subject> {
+  if line.trim().is_empty() { return [] }
+  desk.apply(json.decode_strict<Event>(line))
+}
+
+// This has none of the line's text, which a presenter could take for words that they may use.
+fn notice(line_number: Int) -> Text {
+  "NOT FOR AIR: Line {line_number} was refused, and changed nothing.\n"
+}
+
+fn print_notice(line_number: Int) {
+  claim if succeeds { io.write_stdout returned _ }
+
+  write("== After line {line_number}\n{notice(line_number)}")
+}
+
 fn print_script(heading: Str, desk: Desk, subjects: [Subject], skipped: Subject? = none) {
   claim if succeeds { io.write_stdout returned _ }
 
@@ -92,6 +122,10 @@ fn print_script(heading: Str, desk: Desk, subjects: [Subject], skipped: Subject?
     script.add("{words.permitted}\n")
   }
 
+  write(script)
+}
+
+fn write(script: Str) {
   io.write_stdout(script) catch e { fail Unwritten { cause: e } }
 }
 

@@ -16,6 +16,20 @@ fn with_tool(scene: fn()) {
   })
 }
 
+fn joined(lines: [Text]) -> Text { lines.map(line => "{line}\n").join("") }
+
+fn notice_of(line: Int) -> Text {
+  "NOT FOR AIR: Line {line} was refused, and changed nothing.\n"
+}
+
+fn refusal_of(line: Int) -> Text { "== After line {line}\n{notice_of(line)}" }
+
+fn opening() -> Text { script.cut_text("== After").0 }
+
+fn ending(output: Str) -> Str {
+  output.cut_text("== At the end\n").1 else panic("a script has an end")
+}
+
 test "the demo's night, from a file or from standard input" with scenarios {
   with_tool(() => {
     expect run_command("setup night") == CommandResult { stdout: script }
@@ -47,9 +61,10 @@ test "a refused recount, confirmation or stale count says which condition failed
   lines = close_night.lines()
   before = lines[..slip.follows].map(line => "{line}\n").join("")
   with_tool(() => {
+    clean = run_command("setup", input: before).stdout
     expect run_command("setup", input: before + lines[slip.line - 1]) == CommandResult {
       exit_code: 1,
-      stdout: run_command("setup", input: before).stdout,
+      stdout: clean.replace("== At the end", "{refusal_of(slip.follows + 1)}== At the end"),
       stderr: "calldesk: line {slip.follows + 1} is refused: {slip.reason}\n",
     }
   })
@@ -77,9 +92,10 @@ table BadLine  | text: Str                             | reason: Str {
 test "a bad line is reported, and the feed goes on without it" with scenarios {
   bad = each(BadLine.all)
   with_tool(() => {
+    clean = run_command("setup", input: "\n{night}").stdout
     expect run_command("setup", input: "{bad.text}\n{night}") == CommandResult {
       exit_code: 1,
-      stdout: run_command("setup", input: "\n{night}").stdout,
+      stdout: "{opening()}{refusal_of(1)}{clean.trim_prefix(opening())}",
       stderr: "calldesk: line 1 is refused: {bad.reason}\n",
     }
   })
@@ -96,10 +112,6 @@ test "a sign-off under a misspelled role is reported, with the role" with scenar
     expect run.stderr
       == "calldesk: line 12 is refused: that race's policy doesn't ask for the role \"analist\"\n"
   })
-}
-
-fn ending(output: Str) -> Str {
-  output.cut_text("== At the end\n").1 else panic("a script has an end")
 }
 
 test "a correction that wasn't aired is still owed at the end" with scenarios {
@@ -128,6 +140,20 @@ test "it stops, and says why, when the script's reader goes away" with scenarios
     expect command.wait_for_exit(1s) == 3
     expect command.stderr()
       == "calldesk: the script can't be written: \"standard output\": it's closed\n"
+  })
+}
+
+test "it stops if a notice can't be written" with scenarios {
+  with_tool(() => {
+    command = start_command("setup")
+    expect becomes_true(1s, () => command.stdout().contains("At the start"))
+    command.close_output()
+    command.type_text("x\nx\n")
+    expect command.wait_for_exit(1s) == 3
+    expect command.stderr().lines() == [
+      "calldesk: line 1 is refused: {BadLine.not_json.reason}",
+      "calldesk: the script can't be written: \"standard output\": it's closed",
+    ]
   })
 }
 
@@ -208,14 +234,6 @@ const call: List<Text> = [
 const cut_short = `{"type":"retract","ra`
 const boyd_wins = "We project that Boyd (Meadow) will win North.\n"
 
-fn joined(lines: [Text]) -> Text { lines.map(line => "{line}\n").join("") }
-
-fn notice_of(line: Int) -> Text {
-  "NOT FOR AIR: Line {line} was refused, and changed nothing.\n"
-}
-
-fn refusal_of(line: Int) -> Text { "== After line {line}\n{notice_of(line)}" }
-
 test "a retraction that's cut short shows in the script at once" with scenarios {
   with_tool(() => {
     command = start_command("setup")
@@ -287,7 +305,7 @@ test "the script has a notice in place of each refused line, and nothing else of
   for line in refused { blanked[line - 1] = "" }
   with_tool(() => {
     clean = run_command("setup", input: joined(blanked)).stdout
-    var expected = copy script.cut_text("== After").0
+    var expected = opening()
     for line in 1..=lines.size {
       expected.add(if refused.has(line) { refusal_of(line) } else { words_after(line, clean) })
     }
