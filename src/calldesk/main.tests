@@ -316,3 +316,83 @@ test "the script has a notice in place of each refused line, and nothing else of
     expect run.exit_code == if refused.is_empty() { 0 } else { 1 }
   })
 }
+
+const retraction: List<Text> = [
+  `{"type":"retract","race":"North","analyst":"Ed"}`,
+  `{"type":"correction_aired","race":"North"}`,
+]
+
+const under_review = """
+  North is under review, and counts for no party.
+  South is too early to call.
+  Seats in the Senate, held over or projected: Harbor 2, Meadow 1, Independent 0. Too early: 1. Under review: 1. Total: 5.
+  It is too early to say who will control the Senate.
+
+  """
+
+test "a restart doesn't print a withdrawn projection again" with scenarios {
+  with_tool(() => {
+    expect run_command("setup --resume 6", input: joined(call + retraction)) == CommandResult {
+      stdout: "== Resumed after line 6\n{under_review}== At the end\n{under_review}",
+    }
+  })
+}
+
+test "a restart begins with the correction that's still owed" with scenarios {
+  with_tool(() => {
+    expect run_command("setup --resume 5", input: joined(call + retraction)) == CommandResult {
+      stdout: """
+        == Resumed after line 5
+        CORRECTION OWED: Earlier we projected that Boyd (Meadow) would win North. We have withdrawn that projection, because our decision desk called for a review.
+        {under_review}== After line 6
+        North is under review, and counts for no party.
+        == At the end
+        {under_review}
+        """,
+    }
+  })
+}
+
+test "a restart prints no script if the feed ends too soon" with scenarios {
+  with_tool(() => {
+    expect run_command("setup --resume 7", input: joined(call + retraction)) == CommandResult {
+      exit_code: 2,
+      stderr: "calldesk: the restart is refused: the feed ends before line 7\n",
+    }
+  })
+}
+
+test "a restart begins with a notice of each line that was refused" with scenarios {
+  with_tool(() => {
+    run = run_command("setup --resume 5", input: joined(call) + cut_short)
+    expect run.stdout.starts_with("== Resumed after line 5\n{notice_of(5)}{boyd_wins}")
+    expect run.exit_code == 1
+  })
+}
+
+test "a restart prints nothing before its last old line, and doesn't wait for another"
+    with scenarios {
+  last = each("", "x", retraction[0])
+  with_tool(() => {
+    command = start_command("setup --resume 5")
+    command.type_text(joined(call))
+    expect not becomes_true(1s, () => not command.stdout().is_empty())
+    command.type_text("{last}\n")
+    expect becomes_true(1s, () => command.stdout().ends_with("who will control the Senate.\n"))
+  })
+}
+
+test "a restart after no lines doesn't wait for the first" with scenarios {
+  with_tool(() => {
+    command = start_command("setup --resume 0")
+    resumed = opening().replace("At the start", "Resumed after line 0")
+    expect becomes_true(1s, () => command.stdout() == resumed)
+  })
+}
+
+test "the line to resume after is a whole number from 0" with scenarios {
+  with_tool(() => {
+    run = run_command("setup night --resume={each("-1", "1.5", "x", "")}")
+    expect run.exit_code == 2 and run.stdout.is_empty() and run.stderr.contains("--resume")
+  })
+}
