@@ -396,3 +396,35 @@ test "the line to resume after is a whole number from 0" with scenarios {
     expect run.exit_code == 2 and run.stdout.is_empty() and run.stderr.contains("--resume")
   })
 }
+
+// What a restart has to print, going by runs that weren't interrupted: the script as it stood after
+// the last old line, and then just what the later lines print.
+fn resumed_run(setup_file: Str, lines: [Text], last: Size) -> CommandResult {
+  before = run_command(setup_file, input: joined(lines[..last])).stdout
+  whole = run_command(setup_file, input: joined(lines))
+  notices = List.filled_by(last, at => notice_of(at + 1)).filter(text => before.contains(text))
+  later = whole.stdout[before.cut_text("== At the end").0.size..]
+  CommandResult {
+    ..whole,
+    stdout: "== Resumed after line {last}\n{notices.join("")}{ending(before)}{later}",
+  }
+}
+
+test "a restart after any line prints what stands then, and goes on as if it hadn't stopped" (
+  seed: u64,
+) with scenarios {
+  var rng = random.new(seed)
+  lines = untidy_night(edit rng)
+  last = rng.below(lines.size + 1)
+  with_tool(() => {
+    expect run_command("setup --resume {last}", input: joined(lines))
+      == resumed_run("setup", lines, last)
+  })
+}
+
+test "a restart doesn't repeat a tally whose words are the same" with scenarios {
+  lines: List<Text> = close_night.lines().map(line => copy line)
+  with_tool(() => {
+    expect run_command("setup --resume 8", input: close_night) == resumed_run("setup", lines, 8)
+  })
+}
