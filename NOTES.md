@@ -25,6 +25,7 @@ None. The owner's answers to the earlier ones are among the rules below.
 19. Whether the standing sign-offs or confirmations are enough never depends on the order in which they were given.
 20. Everyone whose confirmation certifies a race gave it on the votes that stand.
 21. Every refused line shows in the script, and none of its text does.
+22. A resumed script never repeats a withdrawn projection.
 
 ## Other rules
 - A control correction doesn't wait for its race's, or the other way round. Each is marked as aired separately.

@@ -24,14 +24,22 @@ A second feed, [demo/close-night.jsonl](demo/close-night.jsonl), uses the same s
     == After line 16
     Cruz (Harbor) has won South. The result is certified.
 
-With no feed file it follows standard input, and answers each line as it arrives. It saves nothing, so keep the feed in a file, and replay it to restart.
+With no feed file it follows standard input, and answers each line as it arrives.
 
 A line that's refused changes nothing, and the feed goes on. Standard error says why, and the script gets a notice at once, with none of the line's text:
 
     == After line 5
     NOT FOR AIR: Line 5 was refused, and changed nothing.
 
-The exit code is 0, or 1 if a line was refused, or 2 if the setup is wrong or a file can't be read. If the script can't be written, as when the disk is full or its reader has gone, the command says so and stops at once, with 3.
+The exit code is 0, or 1 if a line was refused, or 2 if the setup is wrong, a file can't be read or a restart is refused. If the script can't be written, as when the disk is full or its reader has gone, the command says so and stops at once, with 3.
+
+### Restarting
+
+The command saves nothing, so keep the feed in a file. To restart, send the whole feed again, and say how many lines the last run had taken:
+
+    tail -n +1 -f feed.jsonl | tmp/calldesk setup.json --resume 6
+
+With `--resume N`, the first N lines, blank ones included, are applied without printing any script. Then it prints `== Resumed after line N`, a notice for each of those lines that was refused, and the whole script, with any correction that's still owed. The feed goes on as usual, with the same line numbers. Refused lines are reported on standard error and give exit code 1, as they did the first time. If the feed ends before line N, the restart is refused, and prints no script.
 
 ## The setup
 

@@ -38,6 +38,17 @@ expect_after '{"type":"retract","race":"North","analyst":"Ed"}' 'CORRECTION OWED
 exec 3>&-
 wait "$desk"
 
+# A restart answers at its last old line, even one that's too short to hold a byte-order mark.
+./calldesk setup.json --resume 1 < feed > out &
+desk=$!
+exec 3> feed
+expect_after '' '== Resumed after line 1'
+expect_after '{"type":"retract","ra' 'NOT FOR AIR: Line 2 was refused'
+exec 3>&-
+status=0
+wait "$desk" || status=$?
+test "$status" = 1
+
 # Here the output has room for the start of the night, but not for all of it.
 (
   ulimit -f 1

@@ -1,4 +1,4 @@
-// calldesk SETUP [FEED]
+// calldesk SETUP [FEED] [--resume N]
 //
 // Drives a Desk from a feed that has one JSON event on each line, and prints the presenters'
 // script.
@@ -10,37 +10,84 @@ import system
 
 // Prints what may be said on air about each race and the chamber, as a feed of events changes it.
 data Options {
-  setup: cli.File,  // the chamber, its races and the team's rules, as JSON
-  feed: cli.File?,  // one JSON event on each line (standard input if it's left out)
+  setup: cli.File,     // the chamber, its races and the team's rules, as JSON
+  feed: cli.File?,     // one JSON event on each line (standard input if it's left out)
+  resume: LineCount?,  // restart: apply the feed's first N lines, and then print how things stand
 }
 
-Options is cli.Cli { setup as "SETUP", feed as "FEED" }
+Options is cli.Cli { setup as "SETUP", feed as "FEED", resume as "--resume N" }
+
+type LineCount = Int where it >= 0
 
 const exit_refused: u8 = 1
-const exit_unreadable: u8 = 2
+const exit_bad_input: u8 = 2
 const exit_unwritten: u8 = 3
 
 type Unwritten { cause: io.Error }
 
+type BadRestart = feed_ends_before(Int)
+
+BadRestart is Shown {
+  fn text(self) -> Text {
+    match self {
+      :feed_ends_before(line) => "the feed ends before line {line}"
+    }
+  }
+}
+
 fn main() -> u8 {
   options = cli.read<Options>("calldesk") catch e { return cli.report(e) }
   var desk = Desk.new(json.decode_strict<Setup>(io.read(options.setup.path()))) catch e {
-    return report(exit_unreadable, "setup: {e}")
+    return report(exit_bad_input, "setup: {e}")
   }
 
-  follow(edit desk, options.feed) catch e {
+  run(edit desk, options.feed, options.resume) catch e {
     match e {
-      io.Error(cause) => report(exit_unreadable, "feed: {cause}")
+      io.Error(cause) => report(exit_bad_input, "feed: {cause}")
+      BadRestart(reason) => report(exit_bad_input, "the restart is refused: {reason}")
       Unwritten(lost) => report(exit_unwritten, "the script can't be written: {lost.cause}")
     }
   }
 }
 
-// A bad line mustn't take the desk off the air, so it's reported and the feed goes on.
-fn follow(edit desk: Desk, feed: cli.File?) -> u8 {
-  // No words are lost in silence. Whatever an event changes is written, by a call that reports a
-  // failure, and the desk takes no more events after one.
+fn run(edit desk: Desk, feed: cli.File?, resume: LineCount?) -> u8 {
+  // Words are only written by a call that reports a failure, and the desk takes no more events
+  // after one.
   claim never uses Console except [io.write_stdout]
+  claim before Desk.apply { io.write_stdout never failed }
+  claim if succeeds { write never failed }
+
+  var reader = io.reader_or_stdin(feed?.path()), refused = List<Int>()
+  if resume is some(last) {
+    refused = replay(edit desk, edit reader, last)
+    print_script("Resumed after line {last}", desk, desk.subjects(), refused: refused)
+  } else {
+    print_script("At the start", desk, desk.subjects())
+  }
+
+  has_refused = follow(edit desk, reader, resume else 0)
+  print_script("At the end", desk, desk.subjects())
+  if has_refused or not refused.is_empty() { exit_refused } else { 0 }
+}
+
+// Applies the feed's lines up to the last one of an earlier run, and returns those it refused.
+fn replay(edit desk: Desk, edit reader: io.Reader, last: LineCount) -> List<Int> {
+  // What was said then may have been withdrawn since, so none of it is printed again.
+  claim io.write_stdout never called
+
+  var refused = List<Int>()
+  for line_number in 1..=last {
+    line = reader.read_line() else fail BadRestart.feed_ends_before(last)
+    if take_line(edit desk, line_number, line) is none { refused.push(line_number) }
+  }
+
+  refused
+}
+
+// A bad line mustn't take the desk off the air, so it's reported and the feed goes on. Returns
+// whether there was one.
+fn follow(edit desk: Desk, take reader: io.Reader, lines_read: LineCount) -> Bool {
+  // No words are lost in silence. Whatever an event changes is written.
   claim if succeeds {
     after Desk.apply returned changed {
       changed.is_empty() or print_script(subjects: changed) returned _
@@ -52,17 +99,11 @@ fn follow(edit desk: Desk, feed: cli.File?) -> u8 {
     after take_line(line_number: refused) returned none { print_notice(refused) returned _ }
   }
 
-  claim before Desk.apply { io.write_stdout never failed }
-  claim if succeeds { write never failed }
-
-  reader = io.reader_or_stdin(feed?.path())
-  print_script("At the start", desk, desk.subjects())
-
-  var exit_code: u8 = 0, line_number = 0, tally_words = calldesk.about(desk, :tally)
+  var has_refused = false, line_number = lines_read, tally_words = calldesk.about(desk, :tally)
   reader.each_line(line => {
     line_number += 1
     changed = take_line(edit desk, line_number, line) else {
-      exit_code = exit_refused
+      has_refused = true
       print_notice(line_number)
       return
     }
@@ -79,8 +120,7 @@ fn follow(edit desk: Desk, feed: cli.File?) -> u8 {
     }
   })
 
-  print_script("At the end", desk, desk.subjects())
-  exit_code
+  has_refused
 }
 
 // Returns the subjects that the line changed. If it's refused, this reports why and returns none.
@@ -111,10 +151,17 @@ fn print_notice(line_number: Int) {
   write("== After line {line_number}\n{notice(line_number)}")
 }
 
-fn print_script(heading: Str, desk: Desk, subjects: [Subject], skipped: Subject? = none) {
+fn print_script(
+  heading: Str,
+  desk: Desk,
+  subjects: [Subject],
+  skipped: Subject? = none,
+  refused: [Int] = [],
+) {
   claim if succeeds { io.write_stdout returned _ }
 
   var script = "== {heading}\n"
+  for line_number in refused { script.add(notice(line_number)) }
   for subject in subjects {
     if subject == skipped { continue }
     words = calldesk.about(desk, subject)

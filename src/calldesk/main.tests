@@ -428,3 +428,12 @@ test "a restart doesn't repeat a tally whose words are the same" with scenarios 
     expect run_command("setup --resume 8", input: close_night) == resumed_run("setup", lines, 8)
   })
 }
+
+test "a byte-order mark is only dropped from line 1, wherever a restart falls" with scenarios {
+  lines: List<Text> = ["\u{feff}", "\u{feff}", "\u{feff}"]
+  last = each(0..4)
+  with_tool(() => {
+    expect run_command("setup --resume {last}", input: joined(lines))
+      == resumed_run("setup", lines, last)
+  })
+}
