@@ -437,3 +437,61 @@ test "a byte-order mark is only dropped from line 1, wherever a restart falls" w
       == resumed_run("setup", lines, last)
   })
 }
+
+const ed = `{"name": "Ed", "role": "editor"}`
+const script_differs = "differs between the two setups"
+
+fn with_analyst(analyst: Str) -> List<u8> { demo_setup_json.replace(ed, "{ed}, {analyst}") }
+fn signed_by(name: Str) -> Text { call[3].replace("Ed", name) }
+
+fn refused_restart(reason: Str) -> CommandResult {
+  CommandResult { exit_code: 2, stderr: "calldesk: the restart is refused: {reason}\n" }
+}
+
+test "a restart can't lose a projection to a stricter policy" with scenarios {
+  with_tool(() => {
+    write_file("new", demo_setup_json.replace(`"analyst": 1`, `"analyst": 2`))
+    expect run_command("new --resume 4 --was setup", input: joined(call))
+      == refused_restart("the script after line 4 {script_differs}")
+  })
+}
+
+test "a restart can add someone to the roster" with scenarios {
+  with_tool(() => {
+    write_file("new", with_analyst(`{"name": "Flo", "role": "editor"}`))
+    run = run_command("new --resume 3 --was setup", input: joined(call[..3]) + signed_by("Flo"))
+    expect run.stdout.starts_with("== Resumed after line 3\nNorth is leaning to Boyd")
+    expect run.stdout.contains("== After line 4\n{boyd_wins}") and run.exit_code == 0
+  })
+}
+
+test "a new stand-in's sign-off only counts if it's sent after the restart" with scenarios {
+  restart = "new --resume 4 --was old"
+  with_tool(() => {
+    write_file("old", with_analyst(`{"name": "Sam", "role": "chief"}`))
+    write_file("new", with_analyst(`{"name": "Sam", "role": "chief", "any_role": true}`))
+    expect run_command(restart, input: joined(call[..3]) + signed_by("Sam"))
+      == refused_restart("line 4 is refused under the old setup, and accepted under the new one")
+
+    run = run_command(restart, input: joined(call[..3]) + "\n" + signed_by("Sam"))
+    expect run.stdout.contains("== After line 5\n{boyd_wins}") and run.exit_code == 0
+  })
+}
+
+test "an old setup has to be good, and to come with a line to resume after" with scenarios {
+  with_tool(() => {
+    write_file("wrong", demo_setup_json.replace(`"seats": 5`, `"seats": 6`))
+    expect run_command("setup night --resume 0 --was wrong") == CommandResult {
+      exit_code: 2,
+      stderr: "calldesk: old setup: the holdovers and the races don't add up to the chamber's seats\n",
+    }
+
+    expect run_command("setup night --resume 0 --was x") == CommandResult {
+      exit_code: 2,
+      stderr: "calldesk: old setup: \"x\": no such file or folder\n",
+    }
+
+    expect run_command("setup night --was setup")
+      == CommandResult { exit_code: 2, stderr: "calldesk: --was needs --resume (see --help)\n" }
+  })
+}
