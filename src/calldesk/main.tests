@@ -495,3 +495,67 @@ test "an old setup has to be good, and to come with a line to resume after" with
       == CommandResult { exit_code: 2, stderr: "calldesk: --was needs --resume (see --help)\n" }
   })
 }
+
+table SetupEdit | was: Str                     | now: Str {
+  more_analysts | `"analyst": 1`               | `"analyst": 2`
+  no_editor     | `"analyst": 1, "editor": 1`  | `"analyst": 1`
+  other_role    | `"Bo", "role": "analyst"`    | `"Bo", "role": "chief"`
+  stand_in      | `"Ann", "role": "analyst"`   | `"Ann", "role": "analyst", "any_role": true`
+  wider_lean    | `"lead_points": 3`           | `"lead_points": 30`
+  wider_call    | `"lead_over_uncounted": 100` | `"lead_over_uncounted": 200`
+  later_close   | "T21:00"                     | "T22:00"
+  more_expected | "4000"                       | "7000"
+  other_party   | `"Boyd", "party": "Meadow"`  | `"Boyd", "party": "Independent"`
+  no_control    | `"holdovers": 2`             | `"holdovers": 2, "can_control": false`
+}
+
+// Restarts a night with an edited setup, and returns the exit code.
+fn check_restart(change: SetupEdit, is_undone: Bool, lines: [Text], last: Size) -> Int {
+  write_file("edited", demo_setup_json.replace(change.was, change.now))
+  (from, to) = if is_undone { ("edited", "setup") } else { ("setup", "edited") }
+  aired = run_command(from, input: joined(lines[..last])).stdout
+  replayed = run_command(to, input: joined(lines[..last])).stdout
+  disputed = List
+    .filled_by(last, at => at + 1)
+    .first_where(line => aired.contains(notice_of(line)) != replayed.contains(notice_of(line)))
+
+  run = run_command("{to} --resume {last} --was {from}", input: joined(lines))
+  if disputed is none and ending(aired) == ending(replayed) {
+    expect run == resumed_run(to, lines, last)
+    return run.exit_code
+  }
+
+  reason = match disputed {
+    some(line) if aired.contains(notice_of(line)) =>
+      "line {line} is refused under the old setup, and accepted under the new one"
+    some(line) => "line {line} is accepted under the old setup, and refused under the new one"
+    none => "the script after line {last} {script_differs}"
+  }
+
+  expect run.exit_code == 2 and run.stdout.is_empty()
+  expect run.stderr.ends_with(refused_restart(reason).stderr)
+  run.exit_code
+}
+
+test "a restart with another setup goes on exactly if the night so far is the same under both" (
+  change: SetupEdit,
+  is_undone: Bool,
+  seed: u64,
+) with scenarios {
+  var rng = random.new(seed)
+  lines = untidy_night(edit rng)
+  last = rng.below(lines.size + 1)
+  with_tool(() => _ = check_restart(change, is_undone, lines, last))
+}
+
+test "a restart can't lose or gain an owed correction, a certified result or control"
+    with scenarios {
+  (change, feed, last) = each(
+    (SetupEdit.later_close, night, 7),
+    (SetupEdit.more_analysts, close_night, 9),
+    (SetupEdit.no_control, night, 6),
+  )
+  lines: List<Text> = feed.lines().map(line => copy line)
+  is_undone = each(false, true)
+  with_tool(() => expect check_restart(change, is_undone, lines, last) == 2)
+}
