@@ -26,6 +26,7 @@ None. The owner's answers to the earlier ones are among the rules below.
 20. Everyone whose confirmation certifies a race gave it on the votes that stand.
 21. Every refused line shows in the script, and none of its text does.
 22. A resumed script never repeats a withdrawn projection.
+23. A restart with `--was` never gains or loses a projection, a certified result or an owed correction.
 
 ## Other rules
 - A control correction doesn't wait for its race's, or the other way round. Each is marked as aired separately.
@@ -39,6 +40,8 @@ None. The owner's answers to the earlier ones are among the rules below.
 - An estimate that repeats the previous figure is still a new one, so it clears a shortfall.
 - The setup is refused if sign-offs from the whole roster wouldn't meet a policy. The refusal names the first role that's left short when the people with `any_role` fill the gaps in the policy's order.
 - The setup is refused if two parties break ties.
+- A restart with `--was` is refused at the first line that the two setups disagree on, without reading further. Standard error gives the lines that the new setup has refused up to then. A line that both refuse is no disagreement, even if their reasons differ.
+- The order of the races and of the parties is part of the script, so a restart with `--was` can't change it.
 - Unknown JSON members are refused, so that a misspelled rule isn't ignored. That includes a flag on a type of line that doesn't have it, such as `jump` on a `polls_close`. Blank lines in the feed are skipped.
 
 ### Decided by the owner

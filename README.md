@@ -41,6 +41,12 @@ The command saves nothing, so keep the feed in a file. To restart, send the whol
 
 With `--resume N`, the first N lines, blank ones included, are applied without printing any script. Then it prints `== Resumed after line N`, a notice for each of those lines that was refused, and the whole script, with any correction that's still owed. The feed goes on as usual, with the same line numbers. Refused lines are reported on standard error and give exit code 1, as they did the first time. If the feed ends before line N, the restart is refused, and prints no script.
 
+A restart is also how to change the roster or a policy. Keep the setup that those N lines ran under, and name it with `--was`:
+
+    tail -n +1 -f feed.jsonl | tmp/calldesk setup.json --resume 6 --was old-setup.json
+
+The restart is then refused if one of those lines is accepted under one setup and refused under the other, and the message names the first. Otherwise it's refused if the whole script after line N differs between the two, even by a lean or a name. It's also refused if the old setup is wrong or can't be read, or if there's no `--resume`. Any other restart goes on under the new setup. If the new setup would accept a line that was refused, as when its analyst gets `any_role`, make that line blank in the feed, and send it again.
+
 ## The setup
 
 [demo/setup.json](demo/setup.json) is a complete one. Each race fills one seat, and the races and the parties' `holdovers` have to add up to `seats`. A party may have `"breaks_ties": true` if exactly half the seats gives it control, or `"can_control": false` for a label such as Independent. A district's `expected_votes` is its first estimate of uncounted votes.

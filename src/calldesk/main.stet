@@ -1,8 +1,8 @@
-// calldesk SETUP [FEED] [--resume N]
+// calldesk SETUP [FEED] [--resume N [--was OLD_SETUP]]
 //
 // Drives a Desk from a feed that has one JSON event on each line, and prints the presenters'
 // script.
-import calldesk { Desk, Event, Setup, Subject }
+import calldesk { Desk, Event, Setup, Subject, Wording }
 import cli
 import io
 import json
@@ -10,12 +10,15 @@ import system
 
 // Prints what may be said on air about each race and the chamber, as a feed of events changes it.
 data Options {
-  setup: cli.File,     // the chamber, its races and the team's rules, as JSON
-  feed: cli.File?,     // one JSON event on each line (standard input if it's left out)
+  setup: cli.File,  // the chamber, its races and the team's rules, as JSON
+  feed: cli.File?,  // one JSON event on each line (standard input if it's left out)
   resume: LineCount?,  // restart: apply the feed's first N lines, and then print how things stand
-}
+  was: cli.File?,  // refuse the restart if it would change what those lines did under this setup
+} where was is none or resume is not none, "--was needs --resume"
 
-Options is cli.Cli { setup as "SETUP", feed as "FEED", resume as "--resume N" }
+Options is cli.Cli {
+  setup as "SETUP", feed as "FEED", resume as "--resume N", was as "--was OLD_SETUP"
+}
 
 type LineCount = Int where it >= 0
 
@@ -25,23 +28,34 @@ const exit_unwritten: u8 = 3
 
 type Unwritten { cause: io.Error }
 
-type BadRestart = feed_ends_before(Int)
+// Why a restart is refused. Each case holds a line's number.
+type BadRestart =
+  | feed_ends_before(Int)
+  | newly_accepted(Int)
+  | newly_refused(Int)
+  | script_differs(Int)
 
 BadRestart is Shown {
   fn text(self) -> Text {
     match self {
       :feed_ends_before(line) => "the feed ends before line {line}"
+      :newly_accepted(line) =>
+        "line {line} is refused under the old setup, and accepted under the new one"
+      :newly_refused(line) =>
+        "line {line} is accepted under the old setup, and refused under the new one"
+      :script_differs(line) => "the script after line {line} differs between the two setups"
     }
   }
 }
 
 fn main() -> u8 {
   options = cli.read<Options>("calldesk") catch e { return cli.report(e) }
-  var desk = Desk.new(json.decode_strict<Setup>(io.read(options.setup.path()))) catch e {
-    return report(exit_bad_input, "setup: {e}")
+  var desk = read_desk(options.setup.path()) catch e { return report(exit_bad_input, "setup: {e}") }
+  old_desk = options.was.map(file => read_desk(file.path())) catch e {
+    return report(exit_bad_input, "old setup: {e}")
   }
 
-  run(edit desk, options.feed, options.resume) catch e {
+  run(edit desk, options.feed, options.resume, old_desk) catch e {
     match e {
       io.Error(cause) => report(exit_bad_input, "feed: {cause}")
       BadRestart(reason) => report(exit_bad_input, "the restart is refused: {reason}")
@@ -50,7 +64,9 @@ fn main() -> u8 {
   }
 }
 
-fn run(edit desk: Desk, feed: cli.File?, resume: LineCount?) -> u8 {
+fn read_desk(setup: Path) -> Desk { Desk.new(json.decode_strict<Setup>(io.read(setup))) }
+
+fn run(edit desk: Desk, feed: cli.File?, resume: LineCount?, take old_desk: Desk?) -> u8 {
   // Words are only written by a call that reports a failure, and the desk takes no more events
   // after one.
   claim never uses Console except [io.write_stdout]
@@ -59,7 +75,7 @@ fn run(edit desk: Desk, feed: cli.File?, resume: LineCount?) -> u8 {
 
   var reader = io.reader_or_stdin(feed?.path()), refused = List<Int>()
   if resume is some(last) {
-    refused = replay(edit desk, edit reader, last)
+    refused = replay(edit desk, edit reader, last, old_desk)
     print_script("Resumed after line {last}", desk, desk.subjects(), refused: refused)
   } else {
     print_script("At the start", desk, desk.subjects())
@@ -71,17 +87,38 @@ fn run(edit desk: Desk, feed: cli.File?, resume: LineCount?) -> u8 {
 }
 
 // Applies the feed's lines up to the last one of an earlier run, and returns those it refused.
-fn replay(edit desk: Desk, edit reader: io.Reader, last: LineCount) -> List<Int> {
+// Given a desk with that run's setup, it fails unless the lines do the same on both.
+fn replay(
+  edit desk: Desk,
+  edit reader: io.Reader,
+  last: LineCount,
+  take old_desk: Desk?,
+) -> List<Int> {
   // What was said then may have been withdrawn since, so none of it is printed again.
   claim io.write_stdout never called
 
   var refused = List<Int>()
   for line_number in 1..=last {
     line = reader.read_line() else fail BadRestart.feed_ends_before(last)
-    if take_line(edit desk, line_number, line) is none { refused.push(line_number) }
+    is_refused = take_line(edit desk, line_number, line) is none
+    if is_refused { refused.push(line_number) }
+    if edit old_desk is some(earlier) {
+      var was_refused = false
+      _ = apply_line(edit earlier, line) catch _ { was_refused = true }
+      if was_refused and not is_refused { fail BadRestart.newly_accepted(line_number) }
+      if is_refused and not was_refused { fail BadRestart.newly_refused(line_number) }
+    }
+  }
+
+  if old_desk is some(earlier) and whole_script(earlier) != whole_script(desk) {
+    fail BadRestart.script_differs(last)
   }
 
   refused
+}
+
+fn whole_script(desk: Desk) -> List<Wording> {
+  desk.subjects().map(subject => calldesk.about(desk, subject))
 }
 
 // A bad line mustn't take the desk off the air, so it's reported and the feed goes on. Returns
