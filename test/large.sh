@@ -75,3 +75,8 @@ sed 's/"role": "editor"/"role": "chief", "any_role": true/' setup.json > no-edit
 grep -qF any_role no-editor.json
 ./calldesk no-editor.json feed.jsonl > stand-in-out
 cmp out stand-in-out
+
+# So a restart can change to that roster, after any line, and prints only how the night stands.
+lines=$(($(wc -l < feed.jsonl)))
+./calldesk no-editor.json feed.jsonl --resume "$lines" --was setup.json > resumed
+{ echo "== Resumed after line $lines"; sed 1d ending; cat ending; } | cmp - resumed
