@@ -111,11 +111,35 @@ A **confirmation** needs no margin. It needs closed polls, no review, no recount
 
 A race is **certified** once one candidate has confirmations from as many people in each role as `sign_offs` asks for. Its seat counts as a projected one in the tally's words and for control, and going from projected to certified owes no correction. It then refuses every line that names it except `retract`, so that a stale count can't undo it. To change its figures or recount it, retract it first. A retraction, or a clock that's set back so that its polls reopen, puts it under review and owes one correction.
 
-### Slips that are still believed
+## Limits
 
-- A clock that's wrong by less than the 12-hour rule catches. Districts that have closed don't matter to that rule, so once they all have, any later time is believed.
-- A wrong count that brings its own estimate.
-- A count that's too high, or that falls no lower than it was at the last estimate. So send an estimate with its count or after it. One that's sent before it belongs to the previous count.
+**Restarts**
+- Without `--was`, an edited setup goes unnoticed. Every old line is judged again, so a projection or an owed correction can vanish without a word, and a sign-off that was refused can count.
+- The command believes N, and that the feed and the old setup are the ones that ran. Without `--resume`, or with too low an N, old lines are printed as new, even a projection that was later withdrawn.
+- `--was` compares which lines are accepted, and the script. It doesn't see other differences, such as a sign-off that lapsed under the old `keep` and still stands under the new one.
+
+**Refused lines**
+- A notice holds back no call. After a mistyped `retract` the projection stands, and after a mistyped extension a race can be called while people are voting. Someone has to read why on standard error, and send the line again.
+- A line that's added after one that was cut short, as by a crash, joins it and is refused with it. End the short line first.
+- A certified race refuses even a court's extension, until it's retracted.
+- If standard error is a pipe that nobody reads, the script stops once that's full, until someone does.
+
+**Slips in the setup that are believed**
+- A wrong closing time, such as one with `Z` for the local offset, can call a race while people are voting. The command never shows the times that it read.
+- `expected_votes` that are too low can let a race be projected on too few.
+- A misspelled role in a policy is accepted if a stand-in can fill it. It only shows on the night, when the people in that role are refused.
+- A name that's listed again with a look-alike letter from another alphabet is a second person. With `any_role` on both, one person can call a race alone.
+
+**Slips in the feed that are believed**
+- A clock that's wrong by less than the 12-hour rule catches. It can call a race while people are voting, and the true time then needs `set_back`. Districts that have closed don't matter to that rule, so once they all have, any later time is believed. After a wrong year, an extension reopens nothing.
+- Wrong figures, which can let analysts sign off for the wrong candidate:
+  - A wrong count that brings its own estimate, or an old count that's sent again, if it's the one that the estimate came with.
+  - A count that's too high, or that falls no lower than it was at the last estimate. So send an estimate with its count or after it. One that's sent before it belongs to the previous count.
+- A decision that's delivered twice. A sign-off or a confirmation that comes again after its withdrawal counts as a new one, and a second `correction_aired` clears a later correction.
+
+**Write-ins**
+- A count with votes for someone who isn't listed is refused whole, so a projection that it would overturn stands.
+- If "Write-in" is listed as a candidate, it counts as one person. It can lead on air, and block a sign-off or a confirmation for the true winner.
 
 ## The library
 
@@ -140,7 +164,7 @@ fn main() {
 
 ## What's proved, and what's tested
 
-The proofs begin at a `Setup` or an `Event` that has already been read, and end at the desk's state, most of its words and the command's writes. They cover one run with one setup. Replaying a feed with an edited setup judges every line again, so a projection or an owed correction can vanish without a word, and a sign-off that was refused can count.
+The proofs begin at a `Setup` or an `Event` that has already been read, and end at the desk's state, most of its words and the command's writes. They cover one run with one setup.
 
 **Proved of `Desk.new`,** when it accepts a setup:
 - The desk has the setup's seats and parties, including who breaks ties, and its roster, including who has `any_role`. Each race has the policy, candidates, closing times and expected votes that the setup gives it, with nothing counted, signed off or confirmed, and no recount.
@@ -175,7 +199,7 @@ The proofs begin at a `Setup` or an `Event` that has already been read, and end 
 
 **Proved of the words:** a correction is given exactly while one is owed. A race's permitted words name no candidate while its polls are open, or while it's too early, too close or under review. They end with the recount's sentence exactly during one. A lean, a projection, a certified result and a race's correction each name the right candidate and their party. Only a projection is worded as one, and only a certified race's winner is said to have won. The permitted words only give control to the party that's projected to have it, and call it too close exactly when it is.
 
-**Proved of the command:** an event that changes a race's status or recount, the tally or control is followed by a write. Once a write has failed, the command takes no more events.
+**Proved of the command:** applying a restart's first N lines writes no script. Any other line that's refused, or that changes a race's status or recount, the tally or control, is followed by a write. Once a write has failed, the command takes no more events.
 
 **Checked at run time,** as each value is read or made: votes aren't negative, `lead_points`, `counted` and `too_close` are from 0 to 100, a policy asks for at least one sign-off, and its `keep` asks for no more than its `project`.
 
@@ -184,8 +208,8 @@ The proofs begin at a `Setup` or an `Event` that has already been read, and end 
 - That a good setup is accepted, and the setup's other checks, such as that "Ann" and "ann" are one person, and that the roster can meet each policy.
 - The reason that a refusal gives, and that `Desk.apply` returns no subject that didn't change.
 - The rest of the words: the tally, which of "too early" and "under review" is said of a race, the reason that a correction gives, and the correction about control.
-- The rest of the command, including what each write holds, and that it comes at once.
+- The rest of the command, including what each write holds, and that it comes at once. That takes in what a restart prints, and the comparison that `--was` makes.
 
-Long random nights, with varied districts and tie-breakers, recounts, confirmations and stand-ins, are compared with a separate, slow model, and the count of sign-offs with a search of every way to give people their places. A script runs 650 races and nearly a million counts through the command, and on to recounts and certified results, which takes about a second.
+Long random nights, with varied districts and tie-breakers, recounts, confirmations and stand-ins, are compared with a separate, slow model, and the count of sign-offs with a search of every way to give people their places. Feeds with lost, wrong and misplaced lines are restarted at random points, with the same setup and with edited ones, and compared with runs that never stopped. A script runs 650 races and nearly a million counts through the command, and on to recounts and certified results, which takes about a second, and then restarts that night.
 
 The desk trusts its feed for the time, and for who sent each decision. [NOTES.md](NOTES.md) has the choices that were made where the spec is silent.
