@@ -173,6 +173,8 @@ fn take_line(edit desk: Desk, line_number: Int, line: [u8]) -> List<Subject>? {
 }
 
 fn apply_line(edit desk: Desk, line: [u8]) -> List<Subject> {
+  claim if succeeds { json.decode_strict never failed and Desk.apply never failed }
+
   if line.trim().is_empty() { return [] }
   desk.apply(json.decode_strict<Event>(line))
 }
