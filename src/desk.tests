@@ -1,44 +1,48 @@
+import ./feed_lines {
+  clock, clock_at, control_correction_aired, correction_aired, count_port, count_valley, end_review,
+  retract, sign_off, withdraw_sign_off,
+}
 import ./figures { Votes }
-import ./samples { demo_setup, desk_before_close, feed, last_close }
+import ./samples { ames_before_close, both_sign_off, demo_setup, desk_after, feed }
+
+const ames_and_diaz_projected: List<Text> = [count_port(8000, 0)]
+  + both_sign_off("North", "Ames")
+  + [count_valley(0, 9, 0)]
+  + both_sign_off("South", "Diaz")
+  + [clock("21:00")]
 
 test "the seats have to add up" {
   expect Desk.new(Setup { ..demo_setup(), seats: each(4, 6) }) fails :seats_do_not_add_up
 }
 
 test "a projection moves the tally and control, and a retraction takes both back" {
-  var desk = desk_before_close()
-  expect feed(edit desk, last_close) == [:race(0), :tally, :control]
+  var desk = desk_after(ames_before_close)
+  expect feed(edit desk, clock("21:00")) == [:race(0), :tally, :control]
   expect desk.chamber.control == :projected(:controlled_by(0))
 
-  expect feed(edit desk, `{"type":"retract","race":"North","analyst":"Bo"}`)
-    == [:race(0), :tally, :control]
+  expect feed(edit desk, retract("North", "Bo")) == [:race(0), :tally, :control]
   expect desk.chamber.seats == [:under_review, :too_early]
   expect desk.chamber.control == :correction_owed(:controlled_by(0))
 
-  expect feed(edit desk, `{"type":"correction_aired","race":"North"}`) == [:race(0)]
-  expect feed(edit desk, `{"type":"control_correction_aired"}`) == [:control]
+  expect feed(edit desk, correction_aired("North")) == [:race(0)]
+  expect feed(edit desk, control_correction_aired()) == [:control]
   expect desk.chamber.control == :undecided
 }
 
 test "a clock that ran ahead can be set back, but only on purpose" {
-  var desk = desk_before_close()
-  _ = feed(edit desk, `{"type":"clock","now":"9999-01-01T00:00:00Z","jump":true}`)
-  expect feed(edit desk, last_close) fails Refusal.clock_went_back
-  _ = feed(edit desk, `{"type":"clock","now":"2026-11-03T20:30:00-05:00","set_back":true}`)
+  var desk = desk_after(ames_before_close)
+  _ = feed(edit desk, clock_at("9999-01-01T00:00:00Z", jump: true))
+  expect feed(edit desk, clock("21:00")) fails Refusal.clock_went_back
+  _ = feed(edit desk, clock("20:30", set_back: true))
   expect desk.races[0].status is :under_review(some(owed)) and owed.cause == :polls_open
 }
 
 test "only people on the roster make decisions" {
-  var desk = desk_before_close()
-  kind = each("withdraw_sign_off", "retract", "end_review")
-  expect feed(
-    edit desk,
-    `{"type":"KIND","race":"North","analyst":"Zed"}`.replace("KIND", kind),
-  ) fails Refusal.unknown_analyst("Zed")
-  expect feed(
-    edit desk,
-    `{"type":"sign_off","race":"North","analyst":"ann","candidate":"Ames"}`,
-  ) fails Refusal.unknown_analyst("ann")
+  var desk = desk_after(ames_before_close)
+  decision =
+    each(withdraw_sign_off("North", "Zed"), retract("North", "Zed"), end_review("North", "Zed"))
+  expect feed(edit desk, decision) fails Refusal.unknown_analyst("Zed")
+  expect feed(edit desk, sign_off("North", "ann", "Ames")) fails Refusal.unknown_analyst("ann")
 }
 
 test "a race can have a policy of its own" {
@@ -48,28 +52,13 @@ test "a race can have a policy of its own" {
   expect Desk.new(demo).races.map(race => race.policy) == [demo.policy, own]
 }
 
-fn project_ames_and_diaz(edit desk: Desk) {
-  for line in [
-    `{"type":"count","race":"North","district":"Port","votes":{"Ames":8000,"Boyd":0},"uncounted":0}`,
-    `{"type":"sign_off","race":"North","analyst":"Ann","candidate":"Ames"}`,
-    `{"type":"sign_off","race":"North","analyst":"Ed","candidate":"Ames"}`,
-    `{"type":"count","race":"South","district":"Valley","votes":{"Cruz":0,"Diaz":9,"Eng":0},"uncounted":0}`,
-    `{"type":"sign_off","race":"South","analyst":"Ann","candidate":"Diaz"}`,
-    `{"type":"sign_off","race":"South","analyst":"Ed","candidate":"Diaz"}`,
-    last_close,
-  ] {
-    _ = feed(edit desk, line)
-  }
-}
-
 test "an even split goes to the party that the setup says breaks ties" {
   var demo = Setup { ..demo_setup(), seats: 6 }
   demo.parties[1].holdovers = 2
   tie_breaker = each(0, 1)
   demo.parties[tie_breaker].breaks_ties = true
 
-  var desk = Desk.new(demo)
-  project_ames_and_diaz(edit desk)
+  desk = desk_after(ames_and_diaz_projected, demo)
   expect desk.chamber.seats == [:projected(0), :projected(1)]
   expect desk.chamber.control == :projected(:controlled_by(tie_breaker))
 }
@@ -81,22 +70,20 @@ test "a lead has to cover the votes that the setup expects of a district that ha
   var desk = Desk.new(demo_setup())
   _ = desk.apply(:count(events.Count { race: "North", district, votes, uncounted: 0 }))
 
-  sign_off = `{"type":"sign_off","race":"North","analyst":"Ann","candidate":"Ames"}`
+  line = sign_off("North", "Ann", "Ames")
   if lead > expected_elsewhere {
-    expect feed(edit desk, sign_off) == []
+    expect feed(edit desk, line) == []
   } else {
-    expect feed(edit desk, sign_off) fails Refusal.not_allowed(:margin_not_met)
+    expect feed(edit desk, line) fails Refusal.not_allowed(:margin_not_met)
   }
 }
 
 test "airing one race's correction leaves the other's owed" {
-  var desk = Desk.new(demo_setup())
-  project_ames_and_diaz(edit desk)
-  for race in ["North", "South"] { _ = desk.apply(:retract(Decision { race, analyst: "Ed" })) }
+  var desk = desk_after(ames_and_diaz_projected)
+  for race in ["North", "South"] { _ = feed(edit desk, retract(race, "Ed")) }
 
   aired = each(0, 1)
-  expect desk.apply(:correction_aired(events.Aired { race: desk.ballots[aired].name }))
-    == [:race(aired)]
+  expect feed(edit desk, correction_aired(desk.ballots[aired].name)) == [:race(aired)]
   expect desk.races[aired].status is :under_review(none)
   expect desk.races[1 - aired].status is :under_review(some(_))
   expect desk.chamber.control is :correction_owed(_)

@@ -1,31 +1,30 @@
-// What several modules' tests share.
+// The setups, the openings of a night and the ways to feed a desk that tests share.
 import json
 import ./desk { Desk, Subject }
 import ./events { Event }
+import ./feed_lines { clock, count_port, sign_off }
 import ./setup { Setup }
 
 pub const demo_setup_json: [u8] = embed "../demo/setup.json"
 
 pub fn demo_setup() -> Setup { json.decode_strict<Setup>(demo_setup_json) }
 
-// Applies an event that's written as JSON.
-pub fn feed(edit desk: Desk, line: Str) -> List<Subject> {
-  desk.apply(json.decode_strict<Event>(line))
+// The two sign-offs that the demo's policy asks for.
+pub fn both_sign_off(race: Str, candidate: Str) -> List<Text> {
+  [sign_off(race, "Ann", candidate), sign_off(race, "Ed", candidate)]
 }
 
-// The demo at 20:00, with Ames far ahead in North and signed off, but its last polls still open.
-pub fn desk_before_close() -> Desk {
-  var desk = Desk.new(demo_setup())
-  for line in [
-    `{"type":"clock","now":"2026-11-03T20:00:00-05:00"}`,
-    `{"type":"count","race":"North","district":"Port","votes":{"Ames":8000,"Boyd":2000},"uncounted":0}`,
-    `{"type":"sign_off","race":"North","analyst":"Ann","candidate":"Ames"}`,
-    `{"type":"sign_off","race":"North","analyst":"Ed","candidate":"Ames"}`,
-  ] {
-    _ = feed(edit desk, line)
-  }
+// Ames is far ahead in North and signed off, but its last polls are open until 21:00.
+pub const ames_before_close: List<Text> =
+  [clock("20:00"), count_port(8000, 2000)] + both_sign_off("North", "Ames")
 
+pub fn desk_after(lines: [Text], setup: Setup? = none) -> Desk {
+  var desk = Desk.new(setup else demo_setup())
+  for line in lines { _ = feed(edit desk, line) }
   desk
 }
 
-pub const last_close = `{"type":"clock","now":"2026-11-03T21:00:00-05:00"}`
+// Applies a line of the feed, and returns the subjects that it changed.
+pub fn feed(edit desk: Desk, line: Str) -> List<Subject> {
+  desk.apply(json.decode_strict<Event>(line))
+}

@@ -1,9 +1,10 @@
 // One slip in the feed mustn't call a race. Each test starts from the demo's setup.
 import ./desk { Desk }
 import ./events { Count, Decision, Estimate, Refusal, SignOff }
+import ./feed_lines { clock }
 import ./figures { Votes }
 import ./policy { Policy }
-import ./samples { demo_setup, desk_before_close, feed, last_close }
+import ./samples { ames_before_close, demo_setup, desk_after, feed }
 import ./wording
 
 // Times are at -05:00. `flags` is more JSON members, each after a comma.
@@ -15,7 +16,7 @@ fn set_clock(edit desk: Desk, now: Str, flags: Str = "") {
 }
 
 test "a clock with a mistyped year is refused, and the night goes on" {
-  var desk = desk_before_close()
+  var desk = desk_after(ames_before_close)
   flags = each("", `,"set_back":true`, `,"jump":false`)
   expect set_clock(edit desk, "2027-11-03T20:05:00", flags) fails Refusal.clock_jumped
   expect desk.races[0].status == :too_early
@@ -45,7 +46,7 @@ test "only the districts that were still open can make a clock a jump" {
 }
 
 test "jump doesn't set the clock back, and polls that reopen need it again" {
-  var desk = desk_before_close()
+  var desk = desk_after(ames_before_close)
   set_clock(edit desk, "2027-11-03T20:05:00", `,"jump":true`)
   expect set_clock(edit desk, "2026-11-03T20:05:00", `,"jump":true`) fails Refusal.clock_went_back
   set_clock(edit desk, "2026-11-03T20:05:00", `,"jump":true,"set_back":true`)
@@ -58,7 +59,7 @@ fn move_hills(edit desk: Desk, at: Str, flags: Str = "") {
 }
 
 test "a closing time is only brought forward on purpose" {
-  var desk = desk_before_close()
+  var desk = desk_after(ames_before_close)
   flags = each("", `,"earlier":false`)
   expect move_hills(edit desk, "2026-11-03T22:00:00Z", flags) fails Refusal.closes_earlier
   move_hills(edit desk, "2026-11-04T02:00:00Z", flags)  // the instant that it already has
@@ -68,7 +69,7 @@ test "a closing time is only brought forward on purpose" {
 }
 
 test "an extension needs no flag, and both refusals then go by the new time" {
-  var desk = desk_before_close()
+  var desk = desk_after(ames_before_close)
   move_hills(edit desk, "2026-11-03T22:00:00-05:00", each("", `,"earlier":true`))
   expect move_hills(edit desk, "2026-11-03T21:59:59-05:00") fails Refusal.closes_earlier
   expect set_clock(edit desk, "2026-11-04T10:00:01") fails Refusal.clock_jumped
@@ -77,7 +78,7 @@ test "an extension needs no flag, and both refusals then go by the new time" {
 
 fn desk_after_close() -> Desk {
   var desk = Desk.new(demo_setup())
-  _ = feed(edit desk, last_close)
+  _ = feed(edit desk, clock("21:00"))
   desk
 }
 

@@ -1,11 +1,13 @@
-import ./samples { demo_setup, desk_before_close, feed, last_close }
-import ./events
+import ./feed_lines {
+  clock, count_port, count_valley, estimate, polls_close, retract, withdraw_sign_off,
+}
+import ./samples { ames_before_close, both_sign_off, demo_setup, desk_after, feed }
 
 fn script(desk: Desk) -> List<Wording> { desk.subjects().map(subject => about(desk, subject)) }
 
 test "nothing gives the leader away while polls are open" {
-  expect script(desk_before_close()) == script(Desk.new(demo_setup()))
-  expect script(desk_before_close()).map(wording => wording.permitted) == [
+  expect script(desk_after(ames_before_close)) == script(Desk.new(demo_setup()))
+  expect script(desk_after(ames_before_close)).map(wording => wording.permitted) == [
     "North is too early to call.",
     "South is too early to call.",
     "Seats in the Senate, held over or projected: Harbor 2, Meadow 1, Independent 0. Too early: 2. Total: 5.",
@@ -14,12 +16,9 @@ test "nothing gives the leader away while polls are open" {
 }
 
 test "a projection, a lean and control" {
-  var desk = desk_before_close()
-  _ = feed(edit desk, last_close)
-  _ = feed(
-    edit desk,
-    `{"type":"count","race":"South","district":"Valley","votes":{"Cruz":1,"Diaz":2,"Eng":9000}}`,
-  )
+  var desk = desk_after(ames_before_close)
+  _ = feed(edit desk, clock("21:00"))
+  _ = feed(edit desk, count_valley(1, 2, 9000, uncounted: none))
   expect script(desk).map(wording => wording.permitted) == [
     "We project that Ames (Harbor) will win North.",
     "South is leaning to Eng (Independent). That is not a projection.",
@@ -28,17 +27,17 @@ test "a projection, a lean and control" {
   ]
 }
 
-table Setback | event: Str                                         | because: Str {
-  estimate    | `{"type":"estimate","race":"North","district":"Hills","uncounted":12000}` | "the vote figures changed"
-  extension   | `{"type":"polls_close","race":"North","district":"Port","at":"2026-11-04T03:00:00Z"}` | "voting there had not ended"
-  withdrawal  | `{"type":"withdraw_sign_off","race":"North","analyst":"Ed"}` | "it lost the approval that we require"
-  retraction  | `{"type":"retract","race":"North","analyst":"Bo"}` | "our decision desk called for a review"
+table Setback | event: Str                         | because: Str {
+  estimate    | estimate("North", "Hills", 12_000) | "the vote figures changed"
+  extension   | polls_close("North", "Port", "2026-11-04T03:00:00Z") | "voting there had not ended"
+  withdrawal  | withdraw_sign_off("North", "Ed")   | "it lost the approval that we require"
+  retraction  | retract("North", "Bo")             | "our decision desk called for a review"
 }
 
 test "a correction says what was projected, and why it's withdrawn" {
   setback = each(Setback.all)
-  var desk = desk_before_close()
-  _ = feed(edit desk, last_close)
+  var desk = desk_after(ames_before_close)
+  _ = feed(edit desk, clock("21:00"))
   _ = feed(edit desk, setback.event)
   expect about(desk, :race(0)) == Wording {
     permitted: "North is under review, and counts for no party.",
@@ -56,25 +55,17 @@ test "a correction says what was projected, and why it's withdrawn" {
 test "the words name the right party, wherever the setup lists it" {
   var demo = demo_setup()
   demo.parties.swap(0, each(1, 2))
-  var desk = Desk.new(demo)
-  _ = feed(edit desk, last_close)
-  _ = feed(
-    edit desk,
-    `{"type":"count","race":"North","district":"Port","votes":{"Ames":8000,"Boyd":0},"uncounted":0}`,
-  )
+  var desk = desk_after([clock("21:00"), count_port(8000, 0)], demo)
   expect about(desk, :race(0)).permitted.contains("leaning to Ames (Harbor)")
   expect about(desk, :tally).permitted.contains("Leaning: Harbor 1.")
 
-  for analyst in ["Ann", "Ed"] {
-    _ = desk.apply(:sign_off(events.SignOff { race: "North", analyst, candidate: "Ames" }))
-  }
-
+  for line in both_sign_off("North", "Ames") { _ = feed(edit desk, line) }
   expect about(desk, :control).permitted == "We project that Harbor will control the Senate."
   for seats in ["Harbor 3", "Meadow 1", "Independent 0"] {
     expect about(desk, :tally).permitted.contains(seats)
   }
 
-  _ = feed(edit desk, `{"type":"retract","race":"North","analyst":"Bo"}`)
+  _ = feed(edit desk, retract("North", "Bo"))
   expect (about(desk, :race(0)).correction else "").contains("that Ames (Harbor) would win North.")
   expect (about(desk, :control).correction else "").contains("that Harbor would control")
 }
