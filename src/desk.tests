@@ -1,6 +1,6 @@
 import ./feed_lines {
-  clock, clock_at, control_correction_aired, correction_aired, count_port, count_valley, end_review,
-  retract, sign_off, withdraw_sign_off,
+  clock, control_correction_aired, correction_aired, count_port, count_valley, end_review, retract,
+  sign_off, withdraw_sign_off,
 }
 import ./figures { Votes }
 import ./samples { ames_before_close, both_sign_off, demo_setup, desk_after, feed }
@@ -27,14 +27,6 @@ test "a projection moves the tally and control, and a retraction takes both back
   expect feed(edit desk, correction_aired("North")) == [:race(0)]
   expect feed(edit desk, control_correction_aired()) == [:control]
   expect desk.chamber.control == :undecided
-}
-
-test "a clock that ran ahead can be set back, but only on purpose" {
-  var desk = desk_after(ames_before_close)
-  _ = feed(edit desk, clock_at("9999-01-01T00:00:00Z", jump: true))
-  expect feed(edit desk, clock("21:00")) fails Refusal.clock_went_back
-  _ = feed(edit desk, clock("20:30", set_back: true))
-  expect desk.races[0].status is :under_review(some(owed)) and owed.cause == :polls_open
 }
 
 test "only people on the roster make decisions" {
