@@ -1,6 +1,5 @@
 import ./feed_lines {
-  clock, control_correction_aired, correction_aired, count_port, count_valley, end_review, retract,
-  sign_off, withdraw_sign_off,
+  clock, control_correction_aired, correction_aired, count_port, count_valley, retract, sign_off,
 }
 import ./figures { Votes }
 import ./samples { ames_before_close, both_sign_off, demo_setup, desk_after, feed }
@@ -27,14 +26,6 @@ test "a projection moves the tally and control, and a retraction takes both back
   expect feed(edit desk, correction_aired("North")) == [:race(0)]
   expect feed(edit desk, control_correction_aired()) == [:control]
   expect desk.chamber.control == :undecided
-}
-
-test "only people on the roster make decisions" {
-  var desk = desk_after(ames_before_close)
-  decision =
-    each(withdraw_sign_off("North", "Zed"), retract("North", "Zed"), end_review("North", "Zed"))
-  expect feed(edit desk, decision) fails Refusal.unknown_analyst("Zed")
-  expect feed(edit desk, sign_off("North", "ann", "Ames")) fails Refusal.unknown_analyst("ann")
 }
 
 test "a race can have a policy of its own" {

@@ -12,7 +12,7 @@ test "a clock with a mistyped year is refused, and the night goes on" {
   var desk = desk_after(ames_before_close)
   now = "2027-11-03T20:05:00-05:00"
   line = each(clock_at(now), clock_at(now, set_back: true), clock_at(now, jump: false))
-  expect feed(edit desk, line) fails Refusal.clock_jumped
+  expect feed(edit desk, line) fails :clock_jumped
   expect desk.races[0].status == :too_early
   _ = feed(edit desk, clock("21:00", jump: each(none, true, false)))
   expect desk.races[0].status == :projected(0)
@@ -20,7 +20,7 @@ test "a clock with a mistyped year is refused, and the night goes on" {
 
 test "the first clock can be a jump" {
   var desk = Desk.new(demo_setup())
-  expect feed(edit desk, clock_at("2026-11-04T08:00:01-05:00")) fails Refusal.clock_jumped
+  expect feed(edit desk, clock_at("2026-11-04T08:00:01-05:00")) fails :clock_jumped
   _ = feed(edit desk, clock_at("2026-11-04T08:00:01-05:00", jump: true))
   expect desk.races.all(race => race.polls.are_closed())
 }
@@ -35,14 +35,14 @@ test "exactly 12 hours is no jump, and counting can then go on for days" {
 test "only the districts that were still open can make a clock a jump" {
   var desk = Desk.new(demo_setup())
   _ = feed(edit desk, clock("20:00"))
-  expect feed(edit desk, clock_at("2026-11-04T09:00:01-05:00")) fails Refusal.clock_jumped
+  expect feed(edit desk, clock_at("2026-11-04T09:00:01-05:00")) fails :clock_jumped
   _ = feed(edit desk, clock_at("2026-11-04T09:00:00-05:00"))
 }
 
 test "a clock that ran ahead can be set back, but only on purpose" {
   var desk = desk_after(ames_before_close)
   _ = feed(edit desk, clock_at("9999-01-01T00:00:00Z", jump: true))
-  expect feed(edit desk, clock("21:00")) fails Refusal.clock_went_back
+  expect feed(edit desk, clock("21:00")) fails :clock_went_back
   _ = feed(edit desk, clock("20:30", set_back: true))
   expect desk.races[0].status is :under_review(some(owed)) and owed.cause == :polls_open
 }
@@ -50,15 +50,15 @@ test "a clock that ran ahead can be set back, but only on purpose" {
 test "jump doesn't set the clock back, and polls that reopen need it again" {
   var desk = desk_after(ames_before_close)
   _ = feed(edit desk, clock_at("2027-11-03T20:05:00-05:00", jump: true))
-  expect feed(edit desk, clock("20:05", jump: true)) fails Refusal.clock_went_back
+  expect feed(edit desk, clock("20:05", jump: true)) fails :clock_went_back
   _ = feed(edit desk, clock("20:05", set_back: true, jump: true))
-  expect feed(edit desk, clock_at("2027-11-03T20:05:00-05:00")) fails Refusal.clock_jumped
+  expect feed(edit desk, clock_at("2027-11-03T20:05:00-05:00")) fails :clock_jumped
 }
 
 test "a closing time is only brought forward on purpose" {
   var desk = desk_after(ames_before_close)
   earlier: Bool? = each(none, false)
-  expect feed(edit desk, hills_close("2026-11-03T22:00:00Z", earlier)) fails Refusal.closes_earlier
+  expect feed(edit desk, hills_close("2026-11-03T22:00:00Z", earlier)) fails :closes_earlier
 
   // the instant that it already has
   _ = feed(edit desk, hills_close("2026-11-04T02:00:00Z", earlier))
@@ -70,7 +70,7 @@ test "a closing time is only brought forward on purpose" {
 test "an extension needs no flag, and both refusals then go by the new time" {
   var desk = desk_after(ames_before_close)
   _ = feed(edit desk, hills_close("2026-11-03T22:00:00-05:00", earlier: each(none, true)))
-  expect feed(edit desk, hills_close("2026-11-03T21:59:59-05:00")) fails Refusal.closes_earlier
-  expect feed(edit desk, clock_at("2026-11-04T10:00:01-05:00")) fails Refusal.clock_jumped
+  expect feed(edit desk, hills_close("2026-11-03T21:59:59-05:00")) fails :closes_earlier
+  expect feed(edit desk, clock_at("2026-11-04T10:00:01-05:00")) fails :clock_jumped
   _ = feed(edit desk, clock_at("2026-11-04T10:00:00-05:00"))
 }

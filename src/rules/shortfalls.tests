@@ -18,9 +18,7 @@ test "the votes that a count loses are uncounted until they come back" {
 
   expect uncounted_after(edit desk, count_valley(8, 2, 0, uncounted: none)) == 11_990
   expect desk.races[1].status == :too_early
-  expect feed(edit desk, sign_off("South", "Ann", "Cruz")) fails Refusal.not_allowed(
-    :margin_not_met
-  )
+  expect feed(edit desk, sign_off("South", "Ann", "Cruz")) fails :not_allowed(:margin_not_met)
   expect uncounted_after(edit desk, count_valley(8, 2, 0, uncounted: none)) == 11_990
 
   expect uncounted_after(edit desk, count_valley(5000, 6000, 1000, uncounted: none)) == 0
