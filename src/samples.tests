@@ -10,6 +10,12 @@ pub const demo_setup_json: [u8] = embed "../demo/setup.json"
 
 pub fn demo_setup() -> Setup { json.decode_strict<Setup>(demo_setup_json) }
 
+// The demo's setup, with one more person at the end of its roster.
+pub fn with_analyst(analyst_json: Str) -> List<u8> {
+  ed = `{"name": "Ed", "role": "editor"}`
+  demo_setup_json.replace(ed, "{ed}, {analyst_json}")
+}
+
 // The two sign-offs that the demo's policy asks for.
 pub fn both_sign_off(race: Str, candidate: Str) -> List<Text> {
   [sign_off(race, "Ann", candidate), sign_off(race, "Ed", candidate)]
@@ -50,5 +56,6 @@ pub fn words_after(edit desk: Desk, line: Str) -> List<Text> {
   said
 }
 
+pub fn about_north(desk: Desk) -> Text { wording.about(desk, :race(0)).permitted }
 pub fn about_south(desk: Desk) -> Text { wording.about(desk, :race(1)).permitted }
 pub fn about_control(desk: Desk) -> Text { wording.about(desk, :control).permitted }
