@@ -42,6 +42,13 @@ pub fn ending(output: Str) -> Str {
   output.cut_text("== At the end\n").1 else panic("a script has an end")
 }
 
+// What a script has under this line's heading, with the heading.
+pub fn printed_after(line: Int, output: Str) -> Text {
+  heading = "== After line {line}\n"
+  rest = output.cut_text(heading).1 else return ""
+  heading + rest.cut_text("== ").0
+}
+
 // One of the demo's nights, with some lines lost, and others that are blank, wrong, damaged or out
 // of their order.
 pub fn untidy_night(edit rng: random.Rng) -> List<Text> {

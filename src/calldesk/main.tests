@@ -1,8 +1,10 @@
 // A whole night, a setup that's wrong and a script that can't be written.
 import server/scenarios { CommandResult, becomes_true, run_command, start_command, write_file }
-import ../feed_lines { confirm }
-import ../samples { demo_setup_json }
-import ./helpers { BadLine, close_night, close_script, demo_night, demo_script, ending, joined }
+import ../feed_lines { clock, confirm, control_correction_aired, count_port, recount, retract }
+import ../samples { both_sign_off, boyd_projected, demo_setup_json, with_analyst }
+import ./helpers {
+  BadLine, close_night, close_script, demo_night, demo_script, ending, joined, printed_after,
+}
 
 // Each of these would loosen the team's rules, if it were skipped, rounded or given a default.
 table BadSetup | good: Str                  | bad: Str                              | reason: Str {
@@ -48,6 +50,49 @@ test "a correction that wasn't aired is still owed at the end" with scenarios {
   with_tool(() => {
     output = run_command("setup", input: demo_night.lines()[..7].join("\n")).stdout
     expect ending(output).count("CORRECTION OWED: ") == 2
+  })
+}
+
+test "a recount during a review prints the correction that's still owed again" with scenarios {
+  lines = boyd_projected + [retract("North", "Ed"), recount("North")]
+  with_tool(() => {
+    expect printed_after(6, run_command("setup", input: joined(lines)).stdout).lines() == [
+      "== After line 6",
+      "CORRECTION OWED: Earlier we projected that Boyd (Meadow) would win North. We have withdrawn that projection, because our decision desk called for a review.",
+      "North is under review, and counts for no party. A recount is under way.",
+    ]
+  })
+}
+
+test "the correction about control can be aired before its race's" with scenarios {
+  lines = [clock("21:00"), count_port(8000, 2000)]
+    + both_sign_off("North", "Ames")
+    + [retract("North", "Ed"), control_correction_aired()]
+  with_tool(() => {
+    run = run_command("setup", input: joined(lines))
+    expect printed_after(5, run.stdout).count("CORRECTION OWED") == 2
+    expect printed_after(6, run.stdout)
+      == "== After line 6\nIt is too early to say who will control the Senate.\n"
+    expect ending(run.stdout).lines().filter(line => line.starts_with("CORRECTION OWED")) == [
+      "CORRECTION OWED: Earlier we projected that Ames (Harbor) would win North. We have withdrawn that projection, because our decision desk called for a review.",
+    ]
+    expect run.exit_code == 0
+  })
+}
+
+test "control that the holdovers settle is projected from the start" with scenarios {
+  setup =
+    demo_setup_json.replace(`"seats": 5`, `"seats": 7`).replace(`"holdovers": 2`, `"holdovers": 4`)
+  words = joined([
+    "North is too early to call.",
+    "South is too early to call.",
+    "Seats in the Senate, held over or projected: Harbor 4, Meadow 1, Independent 0. Too early: 2. Total: 7.",
+    "We project that Harbor will control the Senate.",
+  ])
+  with_tool(() => {
+    write_file("setup", setup)
+    expect run_command("setup", input: "")
+      == CommandResult { stdout: "== At the start\n{words}== At the end\n{words}" }
   })
 }
 
@@ -97,6 +142,20 @@ test "a rule that's misspelled, missing or ambiguous stops the desk from startin
     write_file("wrong", demo_setup_json.replace(slip.good, slip.bad))
     expect run_command("wrong night")
       == CommandResult { exit_code: 2, stderr: "calldesk: setup: {slip.reason}\n" }
+  })
+}
+
+test "a roster that's too small is refused for the first role that its stand-in leaves short"
+    with scenarios {
+  (first, second) = each(("lawyer", "producer"), ("producer", "lawyer"))
+  setup = with_analyst(`{"name": "Sam", "role": "chief", "any_role": true}`)
+    .replace(`"analyst": 1, "editor": 1`, "\"{first}\": 1, \"{second}\": 1")
+  with_tool(() => {
+    write_file("wrong", setup)
+    expect run_command("wrong night") == CommandResult {
+      exit_code: 2,
+      stderr: "calldesk: setup: too few people have the role \"{second}\" to sign off\n",
+    }
   })
 }
 

@@ -2,11 +2,11 @@
 import calldesk { Desk, Setup }
 import random
 import server/scenarios { CommandResult, becomes_true, run_command, start_command, write_file }
-import ../feed_lines { clock, polls_close }
+import ../feed_lines { clock, confirm, count_valley, polls_close }
 import ../samples { boyd_projected, demo_setup, demo_setup_json, feed }
 import ./helpers {
-  BadLine, boyd_wins, close_night, cut_short, demo_night, ending, joined, opening, refusal_of,
-  untidy_night,
+  BadLine, boyd_wins, close_night, cut_short, demo_night, ending, joined, opening, printed_after,
+  refusal_of, untidy_night,
 }
 import ./main { with_tool }
 
@@ -34,13 +34,6 @@ fn refused_lines(setup: Setup, lines: [Text]) -> List<Int> {
   refused
 }
 
-// What a script has under this line's heading, with the heading.
-fn printed_after(line: Int, output: Str) -> Text {
-  heading = "== After line {line}\n"
-  rest = output.cut_text(heading).1 else return ""
-  heading + rest.cut_text("== ").0
-}
-
 test "a bad line is reported, and the feed goes on without it" with scenarios {
   bad = each(BadLine.all)
   with_tool(() => {
@@ -64,6 +57,31 @@ test "a refused recount, confirmation or stale count says which condition failed
       stdout: clean.replace("== At the end", "{refusal_of(slip.follows + 1)}== At the end"),
       stderr: "calldesk: line {slip.follows + 1} is refused: {slip.reason}\n",
     }
+  })
+}
+
+test "an unknown name or a missing flag is the reason given, even in a certified race"
+    with scenarios {
+  earlier_close = "2026-11-03T19:00:00-05:00"
+  lines = [
+    clock("21:00"),
+    count_valley(6000, 5000, 0),
+    confirm("South", "Ann", "Cruz"),
+    confirm("South", "Ed", "Cruz"),
+    confirm("South", "Zed", "Cruz"),
+    polls_close("South", "Valley", earlier_close),
+    polls_close("South", "Valley", earlier_close, earlier: true),
+  ]
+  with_tool(() => {
+    run = run_command("setup", input: joined(lines))
+    expect printed_after(4, run.stdout).contains("Cruz (Harbor) has won South.")
+    for line in 5..=7 { expect printed_after(line, run.stdout) == refusal_of(line) }
+    expect run.exit_code == 1
+    expect run.stderr.lines() == [
+      `calldesk: line 5 is refused: "Zed" isn't on the roster`,
+      `calldesk: line 6 is refused: a closing time can't be brought forward without "earlier": true`,
+      "calldesk: line 7 is refused: the race is certified, and can only be retracted",
+    ]
   })
 }
 

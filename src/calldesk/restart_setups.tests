@@ -1,8 +1,9 @@
 // Restarting with an edited setup, which --was compares with the old one.
+import json
 import random
 import server/scenarios { CommandResult, run_command, write_file }
 import ../feed_lines { sign_off }
-import ../samples { boyd_projected, clear_lead, demo_setup_json, with_analyst }
+import ../samples { boyd_projected, clear_lead, demo_setup, demo_setup_json, with_analyst }
 import ./helpers { boyd_wins, close_night, demo_night, ending, joined, notice_of, untidy_night }
 import ./main { with_tool }
 import ./restart { resumed_run }
@@ -60,6 +61,29 @@ test "a restart can't lose a projection to a stricter policy" with scenarios {
     write_file("new", demo_setup_json.replace(`"analyst": 1`, `"analyst": 2`))
     expect run_command("new --resume 4 --was setup", input: joined(boyd_projected))
       == refused_restart("the script after line 4 {script_differs}")
+  })
+}
+
+test "a restart can't put the races in another order" with scenarios {
+  var reordered = demo_setup()
+  reordered.races.reverse()
+  with_tool(() => {
+    write_file("new", json.encode(reordered))
+    expect run_command("new --resume 4 --was setup", input: joined(boyd_projected))
+      == refused_restart("the script after line 4 {script_differs}")
+  })
+}
+
+test "a restart goes on if both setups refuse a line, and gives the new one's reason"
+    with scenarios {
+  lines = ann_signed + [sign_off("North", "Sam", "Boyd")]
+  with_tool(() => {
+    write_file("new", with_analyst(`{"name": "Sam", "role": "chief"}`))
+    run = run_command("new --resume 4 --was setup", input: joined(lines))
+    expect run.stdout.starts_with("== Resumed after line 4\n{notice_of(4)}North is leaning to Boyd")
+    expect run.exit_code == 1
+    expect run.stderr
+      == "calldesk: line 4 is refused: that race's policy doesn't ask for the role \"chief\"\n"
   })
 }
 
