@@ -36,7 +36,7 @@ fn new_desk(model: Model) -> Desk {
   var setup = json.decode_strict<Setup>(text.replace("RACES", races.join(",")))
   setup.policy.too_close = json.decode<Percent>("{model.too_close}")
   if model.tie_breaker is some(who) { setup.parties[who].breaks_ties = true }
-  for edit analyst in setup.analysts { analyst.any_role = model.seniors.has(analyst.name) }
+  for edit analyst in setup.analysts { analyst.any_role = model.stand_ins.has(analyst.name) }
   for number, modeled in model.races {
     for place in 0..2 {
       edit district = setup.races[number].districts[place]
@@ -84,11 +84,11 @@ fn ModelRace.is_closed(self, now: Int) -> Bool { @closes.all(close => close <= n
 fn ModelRace.has_signed(self, name: Str) -> Bool { @signed.any(given => given.0 == name) }
 
 // Tries each backer as the editor, and looks for two analysts among the others.
-fn is_approved(given: [(Text, Int)], who: Int, seniors: [Text]) -> Bool {
+fn is_approved(given: [(Text, Int)], who: Int, stand_ins: [Text]) -> Bool {
   backers = staff.filter(name => given.has((name, who)))
   backers.any(editor => {
-    (editor == "Ed" or seniors.has(editor))
-      and backers.count(other => other != editor and (other != "Ed" or seniors.has(other))) >= 2
+    (editor == "Ed" or stand_ins.has(editor))
+      and backers.count(other => other != editor and (other != "Ed" or stand_ins.has(other))) >= 2
   })
 }
 
@@ -119,26 +119,26 @@ fn ModelRace.start_review(edit self) {
   @confirmed.clear()
 }
 
-fn ModelRace.settle(edit self, now: Int, seniors: [Text]) {
+fn ModelRace.settle(edit self, now: Int, stand_ins: [Text]) {
   @signed = @signed.filter(given => @can_keep(given.1))
   @confirmed =
     @confirmed.filter(given => @can_confirm(given.1, now) and @totals_seen[given.0] == @totals())
   for who in 0..2 {
-    if is_approved(@confirmed, who, seniors) {
+    if is_approved(@confirmed, who, stand_ins) {
       @winner = who
       @is_certified = true
     }
   }
 
   if @winner is some(who) {
-    is_backed = @is_certified or (@can_keep(who) and is_approved(@signed, who, seniors))
+    is_backed = @is_certified or (@can_keep(who) and is_approved(@signed, who, stand_ins))
     if not (@is_closed(now) and is_backed) { @start_review() }
     return
   }
 
   if @is_recounting { return }
   for who in 0..2 {
-    if @is_closed(now) and @can_project(who) and is_approved(@signed, who, seniors) {
+    if @is_closed(now) and @can_project(who) and is_approved(@signed, who, stand_ins) {
       @winner = who
     }
   }
@@ -149,8 +149,8 @@ type Model {
   tie_breaker: Int? = none,
   favorite: Int? = none,  // gets more votes in every count
   too_close: Int = 100,
-  runs_late: Bool = false,   // whether it also draws the events that settle a close race
-  seniors: List<Text> = [],  // the staff who have any_role
+  runs_late: Bool = false,     // whether it also draws the late kinds of event
+  stand_ins: List<Text> = [],  // the staff who have any_role
   now: Int = 0,
   control: Text? = none,
   control_owed: Text? = none,
@@ -171,7 +171,7 @@ fn varied_model(seed: u64) -> Model {
 
 fn Model.settle(edit self) {
   now = @now
-  for edit race in @races { race.settle(now, @seniors) }
+  for edit race in @races { race.settle(now, @stand_ins) }
 
   red = 1 + @races.count(race => race.winner == 0)
   blue = @races.count(race => race.winner == 1)
@@ -186,6 +186,37 @@ fn Model.settle(edit self) {
 
   if @control is not none and @control != outcome { @control_owed = @control.take() }
   if @control_owed is none { @control = outcome }
+}
+
+// How often each kind of event is drawn, compared with the others. The late ones settle a close
+// race, and are only drawn on a night that runs late.
+table Kind                 | weight: Int | is_late: Bool {
+  clock                    | 2           | false
+  polls_close              | 1           | false
+  count                    | 6           | false
+  estimate                 | 2           | false
+  withdraw_sign_off        | 1           | false
+  retract                  | 1           | false
+  end_review               | 5           | false
+  correction_aired         | 5           | false
+  control_correction_aired | 1           | false
+  sign_off                 | 36          | false
+  recount                  | 1           | true
+  end_recount              | 3           | true
+  estimate_of_zero         | 3           | true
+  withdraw_confirmation    | 2           | true
+  confirm                  | 31          | true
+}
+
+fn draw_kind(edit rng: random.Rng, runs_late: Bool) -> Kind {
+  kinds = Kind.all.filter(kind => runs_late or not kind.is_late)
+  var drawn = rng.below(kinds.sum(kind => kind.weight))
+  for kind in kinds {
+    if drawn < kind.weight { return kind }
+    drawn -= kind.weight
+  }
+
+  panic("the draw is below the sum of the weights")
 }
 
 // Draws an event and applies it to the model. Returns it, and whether it should be accepted.
@@ -203,13 +234,13 @@ fn Model.step(edit self, edit rng: random.Rng) -> (Event, Bool) {
 
 fn Model.step_in(edit self, number: Int, edit rng: random.Rng) -> (Event, Bool) {
   place = rng.below(2)
-  race = "{number}"
+  race_name = "{number}"
   district = "{place}"
   analyst = staff[rng.below(4)]
-  decision = events.Decision { race, analyst }
-  edit model = @races[number]
-  match rng.below(if @runs_late { 100 } else { 60 }) {
-    0 | 1 => {
+  decision = events.Decision { race: race_name, analyst }
+  edit race = @races[number]
+  match draw_kind(edit rng, @runs_late) {
+    :clock => {
       now = rng.below(8) + if rng.below(4) == 0 { 12 } else { 0 }
       (set_back, jump) = (rng.below(3) == 0, rng.below(3) == 0)
       is_far = @races.any(other => other.closes.any(close => close > @now and now > close + 12))
@@ -217,73 +248,81 @@ fn Model.step_in(edit self, number: Int, edit rng: random.Rng) -> (Event, Bool) 
       if is_accepted { @now = now }
       (:clock(events.ClockReading { now: hour(now), set_back, jump }), is_accepted)
     }
-    2 => {
+    :polls_close => {
       (close, earlier) = (1 + rng.below(4), rng.below(2) == 0)
-      is_accepted = earlier or close >= model.closes[place]
-      if is_accepted { model.closes[place] = close }
-      (:polls_close(events.ClosingTime { race, district, at: hour(close), earlier }), is_accepted)
+      is_accepted = earlier or close >= race.closes[place]
+      if is_accepted { race.closes[place] = close }
+      (
+        :polls_close(events.ClosingTime { race: race_name, district, at: hour(close), earlier }),
+        is_accepted,
+      )
     }
-    3..=8 => {
-      model.votes[place] = [10 * rng.below(6), 10 * rng.below(6)]
-      if @favorite is some(who) { model.votes[place][who] += 20 }
+    :count => {
+      race.votes[place] = [10 * rng.below(6), 10 * rng.below(6)]
+      if @favorite is some(who) { race.votes[place][who] += 20 }
       uncounted: Votes? = if rng.below(2) == 0 { 0 } else { none }
-      if uncounted is some(left) { model.estimate(place, left) }
+      if uncounted is some(left) { race.estimate(place, left) }
       var votes = Map<Text, Votes>()
-      for who in reverse 0..2 { votes["{who}"] = model.votes[place][who] }
-      (:count(events.Count { race, district, votes, uncounted }), true)
+      for who in reverse 0..2 { votes["{who}"] = race.votes[place][who] }
+      (:count(events.Count { race: race_name, district, votes, uncounted }), true)
     }
-    9 | 10 => {
-      model.estimate(place, 10 * rng.below(3))
-      (:estimate(events.Estimate { race, district, uncounted: model.uncounted[place] }), true)
+    :estimate => {
+      race.estimate(place, 10 * rng.below(3))
+      (
+        :estimate(events.Estimate { race: race_name, district, uncounted: race.uncounted[place] }),
+        true,
+      )
     }
-    11 => {
-      is_accepted = model.has_signed(analyst)
-      model.signed.retain(given => given.0 != analyst)
+    :withdraw_sign_off => {
+      is_accepted = race.has_signed(analyst)
+      race.signed.retain(given => given.0 != analyst)
       (:withdraw_sign_off(decision), is_accepted)
     }
-    12 => {
-      is_accepted = not model.is_under_review
-      if is_accepted { model.start_review() }
+    :retract => {
+      is_accepted = not race.is_under_review
+      if is_accepted { race.start_review() }
       (:retract(decision), is_accepted)
     }
-    13..=17 => {
-      is_accepted = model.is_under_review and model.owed is none
-      if is_accepted { model.is_under_review = false }
+    :end_review => {
+      is_accepted = race.is_under_review and race.owed is none
+      if is_accepted { race.is_under_review = false }
       (:end_review(decision), is_accepted)
     }
-    18..=22 => (:correction_aired(events.Aired { race }), model.owed.take() is not none)
-    23 => (:control_correction_aired, @control_owed.take() is not none)
-    60 => {
-      is_accepted = model.is_closed(@now) and not model.is_recounting
-      if is_accepted { model.is_recounting = true }
-      (:recount(events.Recount { race }), is_accepted)
-    }
-    61..=63 => (:end_recount(events.Recount { race }), replace(edit model.is_recounting, false))
-    64..=66 => {
-      model.estimate(place, 0)
-      (:estimate(events.Estimate { race, district, uncounted: 0 }), true)
-    }
-    67 | 68 => {
-      is_accepted = model.has_confirmed(analyst)
-      model.confirmed.retain(given => given.0 != analyst)
-      (:withdraw_confirmation(decision), is_accepted)
-    }
-    69..=99 => {
-      who = rng.below(2)
-      is_accepted = model.can_confirm(who, @now) and not model.has_confirmed(analyst)
-      if is_accepted {
-        model.confirmed.push((analyst, who))
-        model.totals_seen[analyst] = model.totals()
-      }
-
-      (:confirm(events.Confirmation { race, analyst, candidate: "{who}" }), is_accepted)
-    }
-    else => {
+    :correction_aired =>
+      (:correction_aired(events.Aired { race: race_name }), race.owed.take() is not none)
+    :control_correction_aired => (:control_correction_aired, @control_owed.take() is not none)
+    :sign_off => {
       who = rng.below(2)
       is_accepted =
-        not model.is_under_review and not model.has_signed(analyst) and model.can_project(who)
-      if is_accepted { model.signed.push((analyst, who)) }
-      (:sign_off(events.SignOff { race, analyst, candidate: "{who}" }), is_accepted)
+        not race.is_under_review and not race.has_signed(analyst) and race.can_project(who)
+      if is_accepted { race.signed.push((analyst, who)) }
+      (:sign_off(events.SignOff { race: race_name, analyst, candidate: "{who}" }), is_accepted)
+    }
+    :recount => {
+      is_accepted = race.is_closed(@now) and not race.is_recounting
+      if is_accepted { race.is_recounting = true }
+      (:recount(events.Recount { race: race_name }), is_accepted)
+    }
+    :end_recount =>
+      (:end_recount(events.Recount { race: race_name }), replace(edit race.is_recounting, false))
+    :estimate_of_zero => {
+      race.estimate(place, 0)
+      (:estimate(events.Estimate { race: race_name, district, uncounted: 0 }), true)
+    }
+    :withdraw_confirmation => {
+      is_accepted = race.has_confirmed(analyst)
+      race.confirmed.retain(given => given.0 != analyst)
+      (:withdraw_confirmation(decision), is_accepted)
+    }
+    :confirm => {
+      who = rng.below(2)
+      is_accepted = race.can_confirm(who, @now) and not race.has_confirmed(analyst)
+      if is_accepted {
+        race.confirmed.push((analyst, who))
+        race.totals_seen[analyst] = race.totals()
+      }
+
+      (:confirm(events.Confirmation { race: race_name, analyst, candidate: "{who}" }), is_accepted)
     }
   }
 }
@@ -391,10 +430,10 @@ test "it does so on a night that runs late" (setup_seed: u64, seed: u64) {
   _ = run_night(Model { ..varied_model(setup_seed), runs_late: true }, seed, 600)
 }
 
-test "it does so whoever can stand in" (is_senior: [Bool; 4], setup_seed: u64, seed: u64) {
+test "it does so whoever can stand in" (is_stand_in: [Bool; 4], setup_seed: u64, seed: u64) {
   var model = Model { ..varied_model(setup_seed), runs_late: true }
   for at, name in staff {
-    if is_senior[at] { model.seniors.push(name) }
+    if is_stand_in[at] { model.stand_ins.push(name) }
   }
 
   _ = run_night(model, seed, 600)
