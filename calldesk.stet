@@ -63,8 +63,8 @@ pub type Cause = race.Cause
 pub type Figures = figures.Figures
 pub type Polls = polls.Polls
 pub type ClosingTimes = polls.ClosingTimes
-pub type StandingSignOff = policy.SignOff
-pub type StandingConfirmation = policy.SignOff
+pub type StandingSignOff = policy.Approval
+pub type StandingConfirmation = policy.Approval
 
 // How the chamber stands
 pub type Chamber = chamber.Chamber

@@ -5,7 +5,7 @@ import ./effects
 import ./events { Decision, Event, Refusal }
 import ./figures { Figures }
 import ./margins
-import ./policy { Policy, SignOff }
+import ./policy { Approval, Policy }
 import ./race { Race, Status, Update }
 import ./setup { Problem, RaceSetup, Setup }
 
@@ -470,8 +470,8 @@ fn Desk.role(self, analyst: Str) -> Text fails Refusal {
 }
 
 // A sign-off or a confirmation, which has to be able to count in a role that its race asks for.
-fn Desk.approval(self, number: RaceNumber, analyst: Str, candidate: Str) -> SignOff fails Refusal {
-  given = SignOff {
+fn Desk.approval(self, number: RaceNumber, analyst: Str, candidate: Str) -> Approval fails Refusal {
+  given = Approval {
     role: @role(analyst),
     candidate: @ballots[number].candidate(candidate),
     any_role: @any_role.has(analyst),

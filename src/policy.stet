@@ -1,4 +1,4 @@
-// What the team asks for before a race is called: margins, and sign-offs.
+// What the team asks for before a race is called: margins, and approvals.
 import json { Json }
 import ./figures { Candidate }
 import ./margins { Margin, Percent }
@@ -7,7 +7,7 @@ part policy_proofs
 
 pub type Headcount = Int where it >= 1
 
-// How many people in each role have to sign off.
+// How many people in each role have to sign off on a projection, or to confirm a result.
 pub type Quorum = Map<Text, Headcount> where it.size > 0, "has to ask for at least one sign-off"
 
 pub data Policy {
@@ -20,32 +20,33 @@ pub data Policy {
 
 pub Policy is Json
 
+// One analyst's backing for a candidate: a sign-off on a projection, or a confirmation of a result.
 // `role` is the analyst's own. With `any_role` they're a stand-in, who counts where they're needed.
-pub data SignOff { role: Text, candidate: Candidate, any_role: Bool = false }
+pub data Approval { role: Text, candidate: Candidate, any_role: Bool = false }
 
-// The key is the analyst's name, so one person can never supply two sign-offs.
-pub type SignOffs = Map<Text, SignOff>
+// The key is the analyst's name, so one person can never supply two approvals.
+pub type Approvals = Map<Text, Approval>
 
-pub fn Policy.is_signed_off(self, sign_offs: SignOffs, candidate: Candidate) -> Bool {
+pub fn Policy.is_approved(self, approvals: Approvals, candidate: Candidate) -> Bool {
   claim result
-    == (vacancies(@sign_offs.entry_list(), sign_offs, candidate) <= stand_ins(sign_offs, candidate))
+    == (vacancies(@sign_offs.entry_list(), approvals, candidate) <= stand_ins(approvals, candidate))
 
   // With no stand-ins, each role needs its full number of its own people.
-  claim if every _, given in sign_offs { not given.any_role } {
+  claim if every _, given in approvals { not given.any_role } {
     result == every role, needed in @sign_offs {
-      sign_offs.values().count(given => given.role == role and given.candidate == candidate)
+      approvals.values().count(given => given.role == role and given.candidate == candidate)
         >= needed
     }
   }
 
   // Nobody fills two places, and nobody but a stand-in makes up for another role.
   claim if result {
-    sign_offs.values().count(given => given.candidate == candidate) >= @sign_offs.values().sum()
+    approvals.values().count(given => given.candidate == candidate) >= @sign_offs.values().sum()
   }
 
   claim if result {
     every role, needed in @sign_offs {
-      sign_offs.values()
+      approvals.values()
           .count(given => given.candidate == candidate and (given.role == role or given.any_role))
         >= needed
     }
@@ -53,23 +54,28 @@ pub fn Policy.is_signed_off(self, sign_offs: SignOffs, candidate: Candidate) -> 
 
   // No policy lets a race through with nobody behind it.
   claim if result {
-    sign_offs.values().any(given => given.candidate == candidate)
+    approvals.values().any(given => given.candidate == candidate)
   }
 
-  proof nobody_fills_two_places(@sign_offs.entry_list(), sign_offs, candidate)
-  proof each_role_is_covered(@sign_offs, sign_offs, candidate)
-  @unfilled_role(sign_offs, candidate) is none
+  proof nobody_fills_two_places(@sign_offs.entry_list(), approvals, candidate)
+  proof each_role_is_covered(@sign_offs, approvals, candidate)
+  @unfilled_role(approvals, candidate) is none
+}
+
+// Programs that use the library may call `is_approved` by this name.
+pub fn Policy.is_signed_off(self, sign_offs: Approvals, candidate: Candidate) -> Bool {
+  @is_approved(sign_offs, candidate)
 }
 
 // Maps are equal when they have the same entries, in any order.
 pub proof fn order_is_ignored(
   policy: Policy,
-  first: SignOffs,
-  second: SignOffs,
+  first: Approvals,
+  second: Approvals,
   candidate: Candidate,
 ) {
   require first == second
-  claim policy.is_signed_off(first, candidate) == policy.is_signed_off(second, candidate)
+  claim policy.is_approved(first, candidate) == policy.is_approved(second, candidate)
 
   permutation_of_equal_maps(first, second)
   prove every role: Text {
@@ -83,7 +89,7 @@ pub proof fn order_is_ignored(
 
 // The first role that's still short once the stand-ins have filled what they can. They aren't
 // counted in their own roles first, since they may be needed elsewhere.
-pub fn Policy.unfilled_role(self, sign_offs: SignOffs, candidate: Candidate) -> Str? {
+pub fn Policy.unfilled_role(self, sign_offs: Approvals, candidate: Candidate) -> Str? {
   claim (result is none)
     == (vacancies(@sign_offs.entry_list(), sign_offs, candidate) <= stand_ins(sign_offs, candidate))
 
@@ -103,28 +109,28 @@ pub fn Policy.unfilled_role(self, sign_offs: SignOffs, candidate: Candidate) -> 
   none
 }
 
-fn SignOff.stands_in_for(self, candidate: Candidate) -> Bool {
+fn Approval.stands_in_for(self, candidate: Candidate) -> Bool {
   @any_role and @candidate == candidate
 }
 
-fn SignOff.is_only_in(self, role: Str, candidate: Candidate) -> Bool {
+fn Approval.is_only_in(self, role: Str, candidate: Candidate) -> Bool {
   not @any_role and @role == role and @candidate == candidate
 }
 
 // How many places are left by the people who can only count in their own roles.
 spec fn vacancies(
   quorum: [MapEntry<Text, Headcount>],
-  sign_offs: SignOffs,
+  approvals: Approvals,
   candidate: Candidate,
 ) -> Int {
-  quorum.sum(asked => max(asked.value - regulars(sign_offs, asked.key, candidate), 0))
+  quorum.sum(asked => max(asked.value - regulars(approvals, asked.key, candidate), 0))
 }
 
-spec fn regulars(sign_offs: SignOffs, role: Str, candidate: Candidate) -> Int {
-  sign_offs.values()
+spec fn regulars(approvals: Approvals, role: Str, candidate: Candidate) -> Int {
+  approvals.values()
     .count(given => not given.any_role and given.role == role and given.candidate == candidate)
 }
 
-spec fn stand_ins(sign_offs: SignOffs, candidate: Candidate) -> Int {
-  sign_offs.values().count(given => given.any_role and given.candidate == candidate)
+spec fn stand_ins(approvals: Approvals, candidate: Candidate) -> Int {
+  approvals.values().count(given => given.any_role and given.candidate == candidate)
 }

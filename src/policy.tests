@@ -8,12 +8,12 @@ fn asking_for(take quorum: Quorum) -> Policy {
 // Sam and Sue are stand-ins.
 fn is_enough(given: [(Str, Str, Candidate)]) -> Bool {
   policy = asking_for(Map.of_pairs([("analyst", 2), ("editor", 1)]))
-  var sign_offs = Map<Text, SignOff>()
+  var approvals = Map<Text, Approval>()
   for (name, role, candidate) in given {
-    sign_offs[name] = SignOff { role, candidate, any_role: name is "Sam" | "Sue" }
+    approvals[name] = Approval { role, candidate, any_role: name is "Sam" | "Sue" }
   }
 
-  policy.is_signed_off(sign_offs, 0)
+  policy.is_approved(approvals, 0)
 }
 
 test "each role needs its own number of people, all for the same candidate" {
@@ -37,7 +37,7 @@ test "a spare editor only makes up for an analyst if one of the editors is a sta
 }
 
 // Tries every way of giving each place to a different person.
-fn can_fill(places: [Text], people: [SignOff]) -> Bool {
+fn can_fill(places: [Text], people: [Approval]) -> Bool {
   role = places.first() else return true
   for at, person in people {
     if person.candidate != 0 or not (person.any_role or person.role == role) { continue }
@@ -56,22 +56,22 @@ test "sign-offs are enough exactly when each place can go to a different person"
   }
 
   policy = asking_for(quorum)
-  var sign_offs = Map<Text, SignOff>()
+  var approvals = Map<Text, Approval>()
   for _ in 0..50 {
-    sign_offs["{rng.below(8)}"] = SignOff {
+    approvals["{rng.below(8)}"] = Approval {
       role: roles[rng.below(4)],
       candidate: if rng.below(5) == 0 { 1 } else { 0 },
       any_role: rng.below(3) == 0,
     }
 
-    expect policy.is_signed_off(sign_offs, 0) == can_fill(places, sign_offs.values())
+    expect policy.is_approved(approvals, 0) == can_fill(places, approvals.values())
   }
 }
 
 test "the largest headcounts don't overflow" {
   most: Headcount = Int.max_value()
   policy = asking_for(Map.of_pairs([("analyst", most), ("editor", most)]))
-  expect not policy.is_signed_off(Map(), 0)
+  expect not policy.is_approved(Map(), 0)
 }
 
 fn problem_with(keep: Str, sign_offs: Str) -> Text {

@@ -1,9 +1,9 @@
-// Lemmas about counting sign-offs.
+// Lemmas about counting approvals.
 part of policy
 
 proof fn nobody_fills_two_places(
   quorum: [MapEntry<Text, Headcount>],
-  sign_offs: SignOffs,
+  approvals: Approvals,
   candidate: Candidate,
 ) {
   require every at, asked in quorum {
@@ -11,26 +11,26 @@ proof fn nobody_fills_two_places(
   }
 
   claim quorum.sum(asked => asked.value)
-      - vacancies(quorum, sign_offs, candidate)
-      + stand_ins(sign_offs, candidate)
-    <= sign_offs.values().count(
+      - vacancies(quorum, approvals, candidate)
+      + stand_ins(approvals, candidate)
+    <= approvals.values().count(
       given => given.candidate == candidate
         and (given.any_role or quorum.any(asked => asked.key == given.role))
     )
 
   if quorum.size > 0 {
-    nobody_fills_two_places(quorum[..quorum.size - 1], sign_offs, candidate)
+    nobody_fills_two_places(quorum[..quorum.size - 1], approvals, candidate)
   }
 }
 
-proof fn each_role_is_covered(quorum: Quorum, sign_offs: SignOffs, candidate: Candidate) {
+proof fn each_role_is_covered(quorum: Quorum, approvals: Approvals, candidate: Candidate) {
   claim every role, needed in quorum {
-    needed - vacancies(quorum.entry_list(), sign_offs, candidate) + stand_ins(sign_offs, candidate)
-      <= sign_offs.values()
+    needed - vacancies(quorum.entry_list(), approvals, candidate) + stand_ins(approvals, candidate)
+      <= approvals.values()
         .count(given => given.candidate == candidate and (given.role == role or given.any_role))
   } by {
     counts_add_up(
-      sign_offs.values(),
+      approvals.values(),
       given => given.any_role and given.candidate == candidate,
       given => not given.any_role and given.role == role and given.candidate == candidate,
       given => given.candidate == candidate and (given.role == role or given.any_role),
@@ -39,21 +39,26 @@ proof fn each_role_is_covered(quorum: Quorum, sign_offs: SignOffs, candidate: Ca
 }
 
 proof fn counts_add_up(
-  people: [SignOff],
-  first: fn(SignOff) -> Bool,
-  second: fn(SignOff) -> Bool,
-  either: fn(SignOff) -> Bool,
+  people: [Approval],
+  first: fn(Approval) -> Bool,
+  second: fn(Approval) -> Bool,
+  either: fn(Approval) -> Bool,
 ) {
   require every given in people { Int(first(given)) + Int(second(given)) <= Int(either(given)) }
   claim people.count(first) + people.count(second) <= people.count(either)
 }
 
-// Sign-offs are enough if they have as many people of each kind as others that are.
-pub proof fn more_is_enough(policy: Policy, fewer: SignOffs, more: SignOffs, candidate: Candidate) {
+// Approvals are enough if they have as many people of each kind as others that are.
+pub proof fn more_is_enough(
+  policy: Policy,
+  fewer: Approvals,
+  more: Approvals,
+  candidate: Candidate,
+) {
   require stand_ins(fewer, candidate) <= stand_ins(more, candidate)
   require every role: Text {
     regulars(fewer, role, candidate) <= regulars(more, role, candidate)
   }
 
-  claim if policy.is_signed_off(fewer, candidate) { policy.is_signed_off(more, candidate) }
+  claim if policy.is_approved(fewer, candidate) { policy.is_approved(more, candidate) }
 }

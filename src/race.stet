@@ -2,7 +2,7 @@
 // review.
 import ./figures { Candidate, District, Figures, Votes }
 import ./margins { Margin }
-import ./policy { Policy, SignOff, SignOffs, more_is_enough }
+import ./policy { Approval, Approvals, Policy, more_is_enough }
 import ./polls { Polls }
 
 pub type Status =
@@ -25,9 +25,9 @@ pub type Update =
   | polls_close(District, Moment)
   | count(District, count: List<Votes>, uncounted: Votes?)
   | estimate(District, uncounted: Votes)
-  | sign_off(analyst: Text, SignOff)
+  | sign_off(analyst: Text, Approval)
   | withdraw_sign_off(analyst: Text)
-  | confirm(analyst: Text, SignOff)
+  | confirm(analyst: Text, Approval)
   | withdraw_confirmation(analyst: Text)
   | retract
   | correction_aired
@@ -57,8 +57,8 @@ pub type Race {
   pub readonly policy: Policy,
   pub readonly figures: Figures,
   pub readonly polls: Polls,
-  pub readonly sign_offs: SignOffs,
-  pub readonly confirmations: SignOffs,  // These are counted as sign-offs are, but apart from them.
+  pub readonly sign_offs: Approvals,
+  pub readonly confirmations: Approvals,
   pub readonly is_recounting: Bool,
   pub readonly status: Status,
 }
@@ -67,14 +67,14 @@ pub type Race {
   }
   claim if @status is :projected(winner) {
     @polls.are_closed()
-      and @policy.is_signed_off(@sign_offs, winner)
+      and @policy.is_approved(@sign_offs, winner)
       and margins.meets(@figures, @policy.keep, winner)
   }
 
   // A race is certified exactly when a candidate has the required confirmations.
   claim if @status is :certified(winner) { @is_final_for(winner) }
   claim every candidate: Candidate {
-    (@status == :certified(candidate)) == @policy.is_signed_off(@confirmations, candidate)
+    (@status == :certified(candidate)) == @policy.is_approved(@confirmations, candidate)
   }
 
   // With no lean or projection, it's too close exactly when its polls have closed, and it has a
@@ -100,7 +100,7 @@ pub type Race {
   claim if @status.is_uncalled() and not @is_recounting {
     every candidate: Candidate {
       not (@polls.are_closed()
-        and @policy.is_signed_off(@sign_offs, candidate)
+        and @policy.is_approved(@sign_offs, candidate)
         and margins.meets(@figures, @policy.project, candidate))
     }
   }
@@ -135,7 +135,7 @@ spec fn is_final(
 // Whether the polls have closed, and the candidate has both the sign-offs and this margin.
 pub spec fn Race.supports(self, candidate: Candidate, margin: Margin) -> Bool {
   @polls.are_closed()
-    and @policy.is_signed_off(@sign_offs, candidate)
+    and @policy.is_approved(@sign_offs, candidate)
     and margins.meets(@figures, margin, candidate)
 }
 
@@ -206,7 +206,7 @@ pub spec fn Race.takes_sign_off(self, analyst: Str, candidate: Int) -> Bool {
 }
 
 // A sign-off lapses in a review, or when its candidate falls below `keep`.
-pub spec fn Race.upholds(self, given: SignOff) -> Bool {
+pub spec fn Race.upholds(self, given: Approval) -> Bool {
   @status is not :under_review(_) and margins.meets(@figures, @policy.keep, given.candidate)
 }
 
@@ -280,7 +280,7 @@ internal fn Race.apply(edit self, update: Update) fails Refusal {
       (@status == :projected(candidate))
         == (@polls.are_closed()
           and not @is_recounting
-          and @policy.is_signed_off(@sign_offs, candidate)
+          and @policy.is_approved(@sign_offs, candidate)
           and margins.meets(@figures, @policy.project, candidate))
     }
   }
@@ -392,7 +392,7 @@ internal fn Race.apply(edit self, update: Update) fails Refusal {
     :withdraw_sign_off(analyst) => _ = @sign_offs.swap_remove(analyst)
     :confirm(analyst, given) => {
       @confirmations[analyst] = given
-      if @policy.is_signed_off(@confirmations, given.candidate) {
+      if @policy.is_approved(@confirmations, given.candidate) {
         @status = :certified(given.candidate)
       }
     }
@@ -406,7 +406,7 @@ internal fn Race.apply(edit self, update: Update) fails Refusal {
 
   prove every _, given in @confirmations { given.candidate < @figures.totals.size }
   prove every candidate: Candidate {
-    if @policy.is_signed_off(@confirmations, candidate) {
+    if @policy.is_approved(@confirmations, candidate) {
       @status == :certified(candidate) or update is :retract
     }
   } by {
@@ -419,7 +419,7 @@ internal fn Race.apply(edit self, update: Update) fails Refusal {
   ahead = @policy.keep.met_by(@figures)
   @sign_offs.retain((_, given) => given.candidate == ahead)
   prove if @status is :projected(winner) and update is :sign_off(_, _) | :confirm(_, _) {
-    @policy.is_signed_off(@sign_offs, winner)
+    @policy.is_approved(@sign_offs, winner)
   } by {
     if @status is :projected(winner) { more_is_enough(@policy, old @sign_offs, @sign_offs, winner) }
   }
@@ -434,14 +434,14 @@ internal fn Race.apply(edit self, update: Update) fails Refusal {
   })
 
   prove every candidate: Candidate {
-    if @policy.is_signed_off(@confirmations, candidate) {
-      @policy.is_signed_off(before_lapses, candidate)
+    if @policy.is_approved(@confirmations, candidate) {
+      @policy.is_approved(before_lapses, candidate)
     }
   } by {
     more_is_enough(@policy, @confirmations, before_lapses, candidate)
   }
 
-  prove if @status is :certified(winner) { @policy.is_signed_off(@confirmations, winner) } by {
+  prove if @status is :certified(winner) { @policy.is_approved(@confirmations, winner) } by {
     if @status is :certified(winner) {
       more_is_enough(@policy, before_lapses, @confirmations, winner)
     }
@@ -506,7 +506,7 @@ fn next_status(
   policy: Policy,
   figures: Figures,
   polls: Polls,
-  sign_offs: SignOffs,
+  sign_offs: Approvals,
   is_recounting: Bool,
 ) -> Status {
   match status {
@@ -518,7 +518,7 @@ fn next_status(
         :polls_open
       } else if policy.keep.met_by(figures) != winner {
         :votes_changed
-      } else if not policy.is_signed_off(sign_offs, winner) {
+      } else if not policy.is_approved(sign_offs, winner) {
         :sign_off_withdrawn
       } else {
         return status
@@ -529,8 +529,7 @@ fn next_status(
     :too_early | :too_close | :leaning(_) => {
       if not polls.are_closed() { return :too_early }
       if is_recounting { return :too_close }
-      if policy.project.met_by(figures) is some(winner)
-          and policy.is_signed_off(sign_offs, winner) {
+      if policy.project.met_by(figures) is some(winner) and policy.is_approved(sign_offs, winner) {
         return :projected(winner)
       }
 

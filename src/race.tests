@@ -16,7 +16,7 @@ fn new_race() -> Race {
 fn Race.count(edit self, first: Votes, second: Votes) { @apply(:count(0, [first, second], none)) }
 
 fn Race.sign(edit self, analyst: Str, candidate: Candidate = 0) {
-  @apply(:sign_off(analyst, SignOff { role: "analyst", candidate }))
+  @apply(:sign_off(analyst, Approval { role: "analyst", candidate }))
 }
 
 fn projected_race() -> Race {

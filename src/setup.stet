@@ -3,7 +3,7 @@ import json { Json }
 import unicode
 import ./chamber { Party }
 import ./figures { Votes }
-import ./policy { Policy, SignOff, SignOffs }
+import ./policy { Approval, Approvals, Policy }
 
 pub data Setup {
   chamber: Text,  // as it's said on air, such as "the Senate"
@@ -82,8 +82,8 @@ pub fn Setup.check(self) fails Problem {
   if @parties.count(party => party.breaks_ties) > 1 { fail :several_tie_breakers }
 
   // The roster can meet a policy if it would be enough for all of them to back one candidate.
-  everyone = Map<Text, SignOff>.of(@analysts, analyst => {
-    (analyst.name, SignOff { role: analyst.role, candidate: 0, any_role: analyst.any_role })
+  everyone = Map<Text, Approval>.of(@analysts, analyst => {
+    (analyst.name, Approval { role: analyst.role, candidate: 0, any_role: analyst.any_role })
   })
 
   check_roles(@policy, everyone)
@@ -135,6 +135,6 @@ fn reading_key(name: Str) -> Text {
 }
 
 // A misspelled role would otherwise be found on the night, when no race could be projected.
-fn check_roles(policy: Policy, everyone: SignOffs) fails Problem {
+fn check_roles(policy: Policy, everyone: Approvals) fails Problem {
   if policy.unfilled_role(everyone, 0) is some(role) { fail :too_few_analysts(role) }
 }
