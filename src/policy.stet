@@ -87,23 +87,38 @@ pub proof fn order_is_ignored(
   more_is_enough(policy, second, first, candidate)
 }
 
-// The first role that's still short once the stand-ins have filled what they can. They aren't
-// counted in their own roles first, since they may be needed elsewhere.
+// The first role that the candidate's approvals leave short. They may be confirmations too, but
+// programs that use the library may label them `sign_offs`.
 pub fn Policy.unfilled_role(self, sign_offs: Approvals, candidate: Candidate) -> Str? {
   claim (result is none)
     == (vacancies(@sign_offs.entry_list(), sign_offs, candidate) <= stand_ins(sign_offs, candidate))
 
-  var used = 0
-  for role, needed in @sign_offs {
-    invariant 0 <= used <= stand_ins(sign_offs, candidate)
-    invariant used
-      == vacancies(@sign_offs.entry_list()[..@sign_offs.size - _rest.size()], sign_offs, candidate)
+  @first_short_role(
+    sign_offs.count((_, given) => given.stands_in_for(candidate)),
+    role => sign_offs.count((_, given) => given.is_only_in(role, candidate)),
+  )
+}
 
-    missing = needed - sign_offs.count((_, given) => given.is_only_in(role, candidate))
-    if missing <= 0 { continue }
-    spare = sign_offs.count((_, given) => given.stands_in_for(candidate)) - used
+// The first role that's still short once the stand-ins have filled what they can. `regulars_in`
+// counts a role's other people. It leaves out stand-ins, since they may be needed elsewhere.
+internal fn Policy.first_short_role(
+  self,
+  stand_in_count: Size,
+  regulars_in: fn(Str) -> Size,
+) -> Str? {
+  claim (result is none)
+    == (@sign_offs.entry_list().sum(asked => max(asked.value - regulars_in(asked.key), 0))
+      <= stand_in_count)
+
+  var spare = stand_in_count
+  for role, needed in @sign_offs {
+    invariant stand_in_count - spare
+      == @sign_offs.entry_list()[..@sign_offs.size - _rest.size()]
+        .sum(asked => max(asked.value - regulars_in(asked.key), 0))
+
+    missing = max(needed - regulars_in(role), 0)
     if missing > spare { return role }
-    used += missing
+    spare -= missing
   }
 
   none

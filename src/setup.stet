@@ -3,7 +3,7 @@ import json { Json }
 import unicode
 import ./chamber { Party }
 import ./figures { Votes }
-import ./policy { Approval, Approvals, Policy }
+import ./policy { Policy }
 
 pub data Setup {
   chamber: Text,  // as it's said on air, such as "the Senate"
@@ -80,19 +80,13 @@ pub fn Setup.check(self) fails Problem {
   check_names(@analysts.map(analyst => analyst.name))
   check_names(@races.map(race => race.name))
   if @parties.count(party => party.breaks_ties) > 1 { fail :several_tie_breakers }
-
-  // The roster can meet a policy if it would be enough for all of them to back one candidate.
-  everyone = Map<Text, Approval>.of(@analysts, analyst => {
-    (analyst.name, Approval { role: analyst.role, candidate: 0, any_role: analyst.any_role })
-  })
-
-  check_roles(@policy, everyone)
+  check_roles(@policy, @analysts)
 
   for race in @races {
     if race.candidates.is_empty() or race.districts.is_empty() { fail :empty_race(race.name) }
     check_names(race.candidates.map(candidate => candidate.name))
     check_names(race.districts.map(district => district.name))
-    if race.policy is some(policy) { check_roles(policy, everyone) }
+    if race.policy is some(policy) { check_roles(policy, @analysts) }
   }
 }
 
@@ -134,7 +128,12 @@ fn reading_key(name: Str) -> Text {
   unicode.words(key).join(" ")
 }
 
-// A misspelled role would otherwise be found on the night, when no race could be projected.
-fn check_roles(policy: Policy, everyone: Approvals) fails Problem {
-  if policy.unfilled_role(everyone, 0) is some(role) { fail :too_few_analysts(role) }
+// A policy that the whole roster can't meet would let no race be called. This only catches a
+// misspelled role if there's no stand-in to fill it.
+fn check_roles(policy: Policy, roster: [Analyst]) fails Problem {
+  short = policy.first_short_role(
+    roster.count(analyst => analyst.any_role),
+    role => roster.count(analyst => not analyst.any_role and analyst.role == role),
+  )
+  if short is some(role) { fail :too_few_analysts(role) }
 }
