@@ -169,8 +169,13 @@ pub fn Desk.apply(edit self, event: Event) -> List<Subject> fails Refusal {
   claim if fails { identical(self, old self) }
   claim @races.size == (old @races).size
 
-  // No event crashes the desk. These two could only overflow with more figures than memory holds.
-  claim never panics except [prelude.Slice.sum, margins.Margin.is_enough]
+  // No event crashes the desk. These could only overflow with more figures than memory holds.
+  claim never panics except [
+    prelude.Slice.sum,
+    margins.Margin.is_wide_enough,
+    margins.Margin.covers_uncounted,
+    margins.is_share_counted,
+  ]
 
   // An event is accepted exactly when it's valid.
   claim match event {

@@ -38,16 +38,12 @@ pub fn Margin.met_by(self, figures: Figures) -> Candidate? {
     every rival, votes in figures.totals { rival == leader or votes < figures.totals[leader] }
   }
 
-  leader = try figures.totals.find_max_by(votes => votes)
   counted = figures.counted()
-  for rival, votes in figures.totals {
-    lead = figures.totals[leader] - votes
-    if rival != leader and not @is_enough(lead, counted, figures.uncounted) { return none }
-  }
-
-  // Without this step, the first claim takes a long search.
-  prove meets(figures, self, leader)
-  leader
+  leader_by(figures, lead => {
+    @is_wide_enough(lead, counted)
+      and @covers_uncounted(lead, figures.uncounted)
+      and is_share_counted(@counted, counted, figures.uncounted)
+  })
 }
 
 // Whether the candidate is as far ahead as this margin asks, however much is left to count.
@@ -61,10 +57,12 @@ pub spec fn has_lead(figures: Figures, margin: Margin, candidate: Int) -> Bool {
   }
 }
 
+// Whether anyone meets `lead_votes` and `lead_points`, which don't depend on what's left to count.
 pub fn Margin.is_lead_met_by_anyone(self, figures: Figures) -> Bool {
   claim result == any candidate: Candidate { has_lead(figures, self, candidate) }
 
-  Margin { lead_votes: @lead_votes, lead_points: @lead_points }.met_by(figures) is not none
+  counted = figures.counted()
+  leader_by(figures, lead => @is_wide_enough(lead, counted)) is not none
 }
 
 pub spec fn has_counted(figures: Figures, share: Percent) -> Bool {
@@ -76,17 +74,31 @@ pub spec fn has_counted(figures: Figures, share: Percent) -> Bool {
 pub fn count_reaches(figures: Figures, share: Percent) -> Bool {
   claim result == has_counted(figures, share)
 
-  // This margin only asks how much is counted, so any lead will do.
   counted = figures.counted()
-  counted > 0 and Margin { counted: share }.is_enough(1, counted, figures.uncounted)
+  counted > 0 and is_share_counted(share, counted, figures.uncounted)
 }
 
-// Percentages are multiplied out, so that nothing is rounded.
-fn Margin.is_enough(self, lead: i128, counted: i128, uncounted: i128) -> Bool {
-  lead >= max(@lead_votes, 1)
-    and lead * 10_000 >= counted * @lead_points.units
-    and lead * 100 > uncounted * @lead_over_uncounted
-    and counted * 10_000 >= (counted + uncounted) * @counted.units
+// The candidate with the most votes, if their lead over every rival is enough.
+fn leader_by(figures: Figures, is_enough: fn(i128) -> Bool) -> Candidate? {
+  leader = try figures.totals.find_max_by(votes => votes)
+  for rival, votes in figures.totals {
+    if rival != leader and not is_enough(figures.totals[leader] - votes) { return none }
+  }
+
+  leader
+}
+
+// This and the next two multiply their percentages out, so that nothing is rounded.
+fn Margin.is_wide_enough(self, lead: i128, counted: i128) -> Bool {
+  lead > 0 and lead >= @lead_votes and lead * 10_000 >= counted * @lead_points.units
+}
+
+fn Margin.covers_uncounted(self, lead: i128, uncounted: i128) -> Bool {
+  lead * 100 > uncounted * @lead_over_uncounted
+}
+
+fn is_share_counted(share: Percent, counted: i128, uncounted: i128) -> Bool {
+  counted * 10_000 >= (counted + uncounted) * share.units
 }
 
 pub fn Margin.asks_no_more_than(self, other: Margin) -> Bool {

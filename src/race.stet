@@ -534,8 +534,14 @@ fn next_status(
       }
 
       if policy.lean.met_by(figures) is some(leader) { return :leaning(leader) }
-      if policy.lean.is_lead_met_by_anyone(figures) { return :too_early }
-      if margins.count_reaches(figures, policy.too_close) { :too_close } else { :too_early }
+      if is_too_close(policy, figures) { :too_close } else { :too_early }
     }
   }
+}
+
+// A race can miss `lean` just because too many votes are left, even in a landslide. Calling that
+// too close would be untrue, so the lead itself has to be narrow.
+fn is_too_close(policy: Policy, figures: Figures) -> Bool {
+  margins.count_reaches(figures, policy.too_close)
+    and not policy.lean.is_lead_met_by_anyone(figures)
 }
