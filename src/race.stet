@@ -5,6 +5,8 @@ import ./margins { Margin }
 import ./policy { Approval, Approvals, Policy, more_is_enough }
 import ./polls { Polls }
 
+part race_updates
+
 pub type Status =
   | too_early
   | too_close
@@ -88,11 +90,6 @@ pub type Race {
           })))
   }
 
-  // Outside a recount, it's only called too close if it's close by the team's own measure.
-  claim if @status is :too_close and not @is_recounting {
-    every candidate: Candidate { not margins.has_lead(@figures, @policy.lean, candidate) }
-  }
-
   // Only a recount holds a race back once it has what a lean or a projection needs.
   claim if @status is :too_early | :too_close and @polls.are_closed() and not @is_recounting {
     every candidate: Candidate { not margins.meets(@figures, @policy.lean, candidate) }
@@ -139,54 +136,6 @@ pub spec fn Race.supports(self, candidate: Candidate, margin: Margin) -> Bool {
     and margins.meets(@figures, margin, candidate)
 }
 
-// Whether the race's status is the one that has to come after `before`, given how the rest of the
-// race stands now. The claims on Race settle whether it's then too early, too close or leaning.
-internal spec fn Race.follows(self, before: Status, ruling: Ruling?) -> Bool {
-  match (before, ruling) {
-    (:too_early | :too_close | :leaning(_), some(:retract)) => @status is :under_review(none)
-    (:too_early | :too_close | :leaning(_), some(:confirm)) if @status is :certified(_) => true
-    (:too_early | :too_close | :leaning(_), _) => @status is not :under_review(_)
-      and every candidate: Candidate {
-        (@status == :projected(candidate))
-          == (not @is_recounting and @supports(candidate, @policy.project))
-      }
-    (:projected(_), some(:retract)) => @owes(before, :retracted)
-    (:projected(winner), some(:confirm)) if @status is :certified(confirmed) => confirmed == winner
-    (:projected(winner), _) if @supports(winner, @policy.keep) => @status == before
-    (:projected(_), _) if not @polls.are_closed() => @owes(before, :polls_open)
-    (:projected(winner), _) if not margins.meets(@figures, @policy.keep, winner) =>
-      @owes(before, :votes_changed)
-    (:projected(_), _) => @owes(before, :sign_off_withdrawn)
-    (:certified(_), some(:retract)) => @owes(before, :retracted)
-    (:certified(_), _) if @polls.are_closed() => @status == before
-    (:certified(_), _) => @owes(before, :polls_open)
-    (:under_review(some(_)), some(:correction_aired)) => @status is :under_review(none)
-    (:under_review(none), some(:end_review)) => @status.is_uncalled()
-    (:under_review(_), _) => @status == before
-  }
-}
-
-// The updates that move a race by themselves, whatever its votes and sign-offs are.
-pub spec type Ruling = confirm | retract | correction_aired | end_review
-
-spec fn ruling_in(update: Update) -> Ruling? {
-  match update {
-    :confirm(_, _) => :confirm
-    :retract => :retract
-    :correction_aired => :correction_aired
-    :end_review => :end_review
-    else => none
-  }
-}
-
-// Whether a correction is owed for just this projection or certified result.
-spec fn Race.owes(self, withdrawn: Status, cause: Cause) -> Bool {
-  :under_review(some(owed)) = @status else return false
-  owed.cause == cause
-    and withdrawn
-      == if owed.was_certified { :certified(owed.candidate) } else { :projected(owed.candidate) }
-}
-
 // Whether the update is for one of the race's districts, with a figure for each of its candidates.
 internal spec fn Race.fits(self, update: Update) -> Bool {
   match update {
@@ -229,150 +178,18 @@ pub fn Race.new(
 // This is the only way to change a race.
 internal fn Race.apply(edit self, update: Update) fails Refusal {
   proved require @fits(update)
+  claim succeeds == (old self).accepts(update)
   claim if fails { identical(self, old self) }
+
+  // There's one claim for each part of the race.
   claim identical(@policy, old @policy)
+  claim if succeeds { @counts_follow(old self, update) }
+  claim if succeeds { @estimates_follow(old self, update) }
+  claim if succeeds { @polls_follow(old self, update) }
+  claim if succeeds { @sign_offs_follow(old self, update) }
+  claim if succeeds { @confirmations_follow(old self, update) }
+  claim if succeeds { @recount_follows(old self, update) }
   claim if succeeds { @follows(old @status, ruling_in(update)) }
-  claim succeeds == match update {
-    :clock(_) => true
-    _ if old @status is :certified(_) => update is :retract
-    :polls_close(_, _) | :count(_, _, _) | :estimate(_, _) => true
-    :sign_off(analyst, given) => (old self).takes_sign_off(analyst, given.candidate)
-    :withdraw_sign_off(analyst) => (old @sign_offs).has(analyst)
-    :confirm(analyst, given) =>
-      (old self).is_final_for(given.candidate) and not (old @confirmations).has(analyst)
-    :withdraw_confirmation(analyst) => (old @confirmations).has(analyst)
-    :retract => old @status is not :under_review(_)
-    :correction_aired => old @status is :under_review(some(_))
-    :end_review => old @status is :under_review(none)
-    :recount => (old @polls).are_closed() and not old @is_recounting
-    :end_recount => old @is_recounting
-  }
-
-  // A projection stands, is certified or becomes a correction, which stays owed until it's aired.
-  claim if old @status is :projected(winner) {
-    @status == :projected(winner)
-      or @status == :certified(winner)
-      or (@status is :under_review(some(owed)) and owed.candidate == winner)
-  }
-
-  claim if old @status is :under_review(some(_)) and update is not :correction_aired {
-    @status == old @status
-  }
-
-  // Nothing else makes a correction owed, and only an analyst ends a review.
-  claim if @status is :under_review(some(_)) {
-    old @status is :projected(_) | :certified(_) or @status == old @status
-  }
-
-  claim if old @status is :under_review(_) and update is not :end_review {
-    @status is :under_review(_)
-  }
-
-  claim if update is :retract { @status is :under_review(_) }
-
-  // Outside a review or a recount, a race is newly projected exactly when it has all that a
-  // projection needs.
-  claim if succeeds
-      and (old @status).is_uncalled()
-      and update is not :retract
-      and @status is not :certified(_) {
-    every candidate: Candidate {
-      (@status == :projected(candidate))
-        == (@polls.are_closed()
-          and not @is_recounting
-          and @policy.is_approved(@sign_offs, candidate)
-          and margins.meets(@figures, @policy.project, candidate))
-    }
-  }
-
-  // Nothing else starts or ends a recount.
-  claim @is_recounting
-    == if succeeds and update is :recount | :end_recount {
-      update is :recount
-    } else {
-      old @is_recounting
-    }
-
-  // A sign-off only ever comes from its own analyst's update.
-  claim every analyst, given in @sign_offs {
-    (old @sign_offs).get(analyst) == given or update == :sign_off(analyst, given)
-  }
-
-  // A sign-off that's withdrawn is gone, and any other stands for just as long as it's upheld.
-  claim if succeeds and update is :withdraw_sign_off(analyst) { not @sign_offs.has(analyst) }
-  claim if succeeds and update is :sign_off(analyst, given) { @sign_offs.get(analyst) == given }
-  claim every analyst, given in old @sign_offs {
-    (@sign_offs.get(analyst) == given)
-      == ((fails or update != :withdraw_sign_off(analyst)) and @upholds(given))
-  }
-
-  // The same goes for a confirmation, which stands for just as long as the result is final and the
-  // votes stay as they were.
-  claim every analyst, given in @confirmations {
-    (old @confirmations).get(analyst) == given or update == :confirm(analyst, given)
-  }
-
-  claim if succeeds and update is :withdraw_confirmation(analyst) {
-    not @confirmations.has(analyst)
-  }
-
-  claim if succeeds and update is :confirm(analyst, given) { @confirmations.get(analyst) == given }
-  claim if succeeds {
-    every analyst, given in old @confirmations {
-      (@confirmations.get(analyst) == given)
-        == (update != :withdraw_confirmation(analyst)
-          and @is_final_for(given.candidate)
-          and @figures.totals == old @figures.totals)
-    }
-  }
-
-  claim @confirmations.is_empty() or @figures.totals == old @figures.totals
-
-  // Counts and estimates go to the district that they name.
-  claim if succeeds and update is :count(district, count, _) { @figures.counts[district] == count }
-  claim if succeeds and update is :estimate(district, left) | :count(district, _, some(left)) {
-    @figures.estimates[district] == left
-  }
-
-  claim if update is :clock(now) {
-    succeeds and @polls.now == now
-  } else {
-    @polls.now == old @polls.now
-  }
-
-  // No other update touches a district's count, its estimate or its closing time.
-  claim update is :count(_, _, _) or identical(@figures.totals, old @figures.totals)
-  claim every district, count in @figures.counts {
-    count == (old @figures.counts)[district]
-      or (update is :count(named, _, _) and named == district)
-  }
-
-  claim every district, left in @figures.estimates {
-    left == (old @figures.estimates)[district]
-      or (update is :estimate(named, _) | :count(named, _, some(_)) and named == district)
-  }
-
-  claim every district, baseline in @figures.baselines {
-    if succeeds
-        and update is :estimate(named, _) | :count(named, _, some(_))
-        and named == district {
-      baseline == @figures.counts[district].sum()
-    } else {
-      baseline == (old @figures.baselines)[district]
-    }
-  }
-
-  claim every district, close in @polls.closes {
-    close
-      == if succeeds and update is :polls_close(named, moved) and named == district {
-        moved
-      } else {
-        (old @polls.closes)[district]
-      }
-  }
-
-  claim @figures.counts.size == (old @figures.counts).size
-    and @polls.closes.size == (old @polls.closes).size
 
   if @refusal(update) is some(reason) { fail reason }
   match update {
