@@ -3,7 +3,7 @@ import json { Json }
 import ./figures { Candidate }
 import ./margins { Margin, Percent }
 
-part policy_proofs
+part approvals, policy_proofs
 
 pub type Headcount = Int where it >= 1
 
@@ -19,13 +19,6 @@ pub data Policy {
 } where keep.asks_no_more_than(project), "keep can't ask for more than project does"
 
 pub Policy is Json
-
-// One analyst's backing for a candidate: a sign-off on a projection, or a confirmation of a result.
-// `role` is the analyst's own. With `any_role` they're a stand-in, who counts where they're needed.
-pub data Approval { role: Text, candidate: Candidate, any_role: Bool = false }
-
-// The key is the analyst's name, so one person can never supply two approvals.
-pub type Approvals = Map<Text, Approval>
 
 pub fn Policy.is_approved(self, approvals: Approvals, candidate: Candidate) -> Bool {
   claim result
@@ -122,14 +115,6 @@ internal fn Policy.first_short_role(
   }
 
   none
-}
-
-fn Approval.stands_in_for(self, candidate: Candidate) -> Bool {
-  @any_role and @candidate == candidate
-}
-
-fn Approval.is_only_in(self, role: Str, candidate: Candidate) -> Bool {
-  not @any_role and @role == role and @candidate == candidate
 }
 
 // How many places are left by the people who can only count in their own roles.

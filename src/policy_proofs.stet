@@ -49,12 +49,7 @@ proof fn counts_add_up(
 }
 
 // Approvals are enough if they have as many people of each kind as others that are.
-pub proof fn more_is_enough(
-  policy: Policy,
-  fewer: Approvals,
-  more: Approvals,
-  candidate: Candidate,
-) {
+proof fn more_is_enough(policy: Policy, fewer: Approvals, more: Approvals, candidate: Candidate) {
   require stand_ins(fewer, candidate) <= stand_ins(more, candidate)
   require every role: Text {
     regulars(fewer, role, candidate) <= regulars(more, role, candidate)

@@ -2,7 +2,7 @@
 // review.
 import ./figures { Candidate, District, Figures, Votes }
 import ./margins { Margin }
-import ./policy { Approval, Approvals, Policy, more_is_enough }
+import ./policy { Approval, Approvals, Policy, add_approval, lapse_unless, withdraw_approval }
 import ./polls { Polls }
 
 part race_updates
@@ -192,28 +192,28 @@ internal fn Race.apply(edit self, update: Update) fails Refusal {
   claim if succeeds { @follows(old @status, ruling_in(update)) }
 
   if @refusal(update) is some(reason) { fail reason }
+  changes_votes = update is :count(district, count, _) and count != @figures.counts[district]
   match update {
     :clock(now) => @polls.set_clock(now)
     :polls_close(district, close) => @polls.reschedule(district, close)
     :count(district, count, uncounted) => {
-      // A confirmation is of the votes that its analyst saw.
-      if count != @figures.counts[district] { @confirmations.clear() }
       @figures.replace_count(district, count)
       if uncounted is some(left) { @figures.replace_estimate(district, left) }
     }
     :estimate(district, uncounted) => @figures.replace_estimate(district, uncounted)
     :sign_off(analyst, given) => {
+      // This step proves that a new sign-off doesn't lapse at once.
       proof margins.easier_margin_is_met(@policy.keep, @policy.project, @figures, given.candidate)
-      @sign_offs[analyst] = given
+      add_approval(edit @sign_offs, analyst, given)
     }
-    :withdraw_sign_off(analyst) => _ = @sign_offs.swap_remove(analyst)
+    :withdraw_sign_off(analyst) => withdraw_approval(edit @sign_offs, analyst)
     :confirm(analyst, given) => {
-      @confirmations[analyst] = given
+      add_approval(edit @confirmations, analyst, given)
       if @policy.is_approved(@confirmations, given.candidate) {
         @status = :certified(given.candidate)
       }
     }
-    :withdraw_confirmation(analyst) => _ = @confirmations.swap_remove(analyst)
+    :withdraw_confirmation(analyst) => withdraw_approval(edit @confirmations, analyst)
     :retract => @status = :under_review(correction_for(@status, :retracted))
     :correction_aired => @status = :under_review(none)
     :end_review => @status = :too_early
@@ -221,51 +221,24 @@ internal fn Race.apply(edit self, update: Update) fails Refusal {
     :end_recount => @is_recounting = false
   }
 
-  prove every _, given in @confirmations { given.candidate < @figures.totals.size }
-  prove every candidate: Candidate {
-    if @policy.is_approved(@confirmations, candidate) {
-      @status == :certified(candidate) or update is :retract
-    }
-  } by {
-    if not (update is :confirm(_, given) and given.candidate == candidate) {
-      more_is_enough(@policy, @confirmations, old @confirmations, candidate)
-    }
-  }
-
   // A sign-off lapses with the lead that it was given on, and doesn't come back if the lead does.
   ahead = @policy.keep.met_by(@figures)
-  @sign_offs.retain((_, given) => given.candidate == ahead)
-  prove if @status is :projected(winner) and update is :sign_off(_, _) | :confirm(_, _) {
-    @policy.is_approved(@sign_offs, winner)
-  } by {
-    if @status is :projected(winner) { more_is_enough(@policy, old @sign_offs, @sign_offs, winner) }
-  }
+  lapse_unless(edit @sign_offs, candidate => candidate == ahead)
 
   @status = next_status(@status, @policy, @figures, @polls, @sign_offs, @is_recounting)
   if @status is :under_review(_) { @sign_offs.clear() }
 
-  // A confirmation lapses for good as soon as it couldn't be given.
-  spec before_lapses = @confirmations
-  @confirmations.retain((_, given) => {
-    why_not_final(@status, @figures, @polls, @is_recounting, given.candidate) is none
+  // A confirmation lapses for good once the votes that its analyst saw change, or it couldn't be
+  // given.
+  lapse_unless(edit @confirmations, candidate => {
+    not changes_votes
+      and why_not_final(@status, @figures, @polls, @is_recounting, candidate) is none
   })
-
-  prove every candidate: Candidate {
-    if @policy.is_approved(@confirmations, candidate) {
-      @policy.is_approved(before_lapses, candidate)
-    }
-  } by {
-    more_is_enough(@policy, @confirmations, before_lapses, candidate)
-  }
-
-  prove if @status is :certified(winner) { @policy.is_approved(@confirmations, winner) } by {
-    if @status is :certified(winner) {
-      more_is_enough(@policy, before_lapses, @confirmations, winner)
-    }
-  }
 }
 
 fn Race.refusal(self, update: Update) -> Refusal? {
+  claim (result is none) == @accepts(update)
+
   match update {
     :clock(_) => none
     _ if @status is :certified(_) and update is not :retract => :certified

@@ -79,28 +79,28 @@ spec fn Race.recount_follows(self, was: Race, update: Update) -> Bool {
 // A sign-off only comes from its own analyst's update, and stands until they withdraw it or it's no
 // longer upheld.
 spec fn Race.sign_offs_follow(self, was: Race, update: Update) -> Bool {
-  if update is :sign_off(analyst, given) and @sign_offs.get(analyst) != given { return false }
-  every analyst, given in @sign_offs {
-    was.sign_offs.get(analyst) == given or update == :sign_off(analyst, given)
-  }
-    and every analyst, given in was.sign_offs {
-      (@sign_offs.get(analyst) == given)
-        == (update != :withdraw_sign_off(analyst) and @upholds(given))
+  every analyst: Text {
+    @sign_offs.get(analyst) == match update {
+      :sign_off(named, given) if named == analyst => given
+      :withdraw_sign_off(named) if named == analyst => none
+      _ if was.sign_offs.get(analyst) is some(given) and @upholds(given) => given
+      else => none
     }
+  }
 }
 
 // The same goes for a confirmation, which stands for just as long as the result is final and the
 // votes stay as they were.
 spec fn Race.confirmations_follow(self, was: Race, update: Update) -> Bool {
-  if update is :confirm(analyst, given) and @confirmations.get(analyst) != given { return false }
   if @figures.totals != was.figures.totals { return @confirmations.is_empty() }
-  every analyst, given in @confirmations {
-    was.confirmations.get(analyst) == given or update == :confirm(analyst, given)
-  }
-    and every analyst, given in was.confirmations {
-      (@confirmations.get(analyst) == given)
-        == (update != :withdraw_confirmation(analyst) and @is_final_for(given.candidate))
+  every analyst: Text {
+    @confirmations.get(analyst) == match update {
+      :confirm(named, given) if named == analyst => given
+      :withdraw_confirmation(named) if named == analyst => none
+      _ if was.confirmations.get(analyst) is some(given) and @is_final_for(given.candidate) => given
+      else => none
     }
+  }
 }
 
 // A count goes to the district that it names, and nothing else changes the votes.
