@@ -5,8 +5,9 @@ import ./effects
 import ./events { Decision, Event, Refusal }
 import ./figures { Figures }
 import ./margins
-import ./policy { Approval, Policy }
+import ./policy { Approval, Approvals, Policy }
 import ./race { Race, Status, Update }
+import ./safeguards
 import ./setup { Problem, RaceSetup, Setup }
 
 // Races are numbered from 0, in the order that the setup lists them.
@@ -45,27 +46,28 @@ pub type Desk {
     counts_as(@ballots[number], race.status, @chamber.seats[number])
   }
 
-  // Every race goes by the desk's clock, and by sign-offs from its roster, in their real roles.
+  // Every race goes by the desk's clock, and by approvals from its roster.
   claim every race in @races { race.polls.now == @now }
   claim every race in @races {
-    every analyst, given in race.sign_offs {
-      @roles.get(analyst) == given.role and @any_role.has(analyst) == given.any_role
-    }
+    are_from_roster(race.sign_offs, race.policy, @roles, @any_role)
+  }
+  claim every race in @races {
+    are_from_roster(race.confirmations, race.policy, @roles, @any_role)
   }
 
-  // No sign-off counts for nothing.
-  claim every race in @races {
-    every _, given in race.sign_offs { given.any_role or race.policy.sign_offs.has(given.role) }
+// Whether each approval is in its analyst's real role, and can count under this policy.
+spec fn are_from_roster(
+  approvals: Approvals,
+  policy: Policy,
+  roles: Map<Text, Text>,
+  any_role: Set<Text>,
+) -> Bool {
+  every analyst, given in approvals {
+    roles.get(analyst) == given.role
+      and any_role.has(analyst) == given.any_role
+      and (given.any_role or policy.sign_offs.has(given.role))
   }
-
-  // Confirmations come from the roster too, in real roles, and each can count in its race.
-  claim every race in @races {
-    every analyst, given in race.confirmations {
-      @roles.get(analyst) == given.role
-        and @any_role.has(analyst) == given.any_role
-        and (given.any_role or race.policy.sign_offs.has(given.role))
-    }
-  }
+}
 
 spec fn fits(race: Race, ballot: Ballot) -> Bool {
   race.figures.totals.size == ballot.nominees.size
@@ -205,126 +207,23 @@ pub fn Desk.apply(edit self, event: Event) -> List<Subject> fails Refusal {
     identical(@races[number], was) or event is :clock(_) or event.is_about(@ballots[number].name)
   }
 
-  // A count, an estimate or a closing time replaces its own district's, and leaves the others
-  // alone.
-  claim if succeeds {
-    every number, was in old @races {
-      effects.counts_follow(event, @ballots[number], was, @races[number])
-    }
-  }
-
-  claim if succeeds {
-    every number, was in old @races {
-      effects.estimates_follow(event, @ballots[number], was, @races[number])
-    }
-  }
-
-  claim if succeeds {
-    every number, was in old @races {
-      effects.baselines_follow(event, @ballots[number], was, @races[number])
-    }
-  }
-
-  claim if succeeds {
-    every number, was in old @races {
-      effects.closes_follow(event, @ballots[number], was, @races[number])
-    }
-  }
-
+  // The clock and every race change just as the event says.
   claim if succeeds and event is :clock(reading) { @now == reading.now } else { @now == old @now }
-
-  // Without `earlier`, no event brings a closing time forward.
-  claim every number, was in old @races {
-    if any district, due in was.polls.closes { @races[number].polls.closes[district] < due } {
-      event is :polls_close(closing) and closing.earlier
-    }
-  }
-
-  // Without `jump`, no event closes a district's polls more than 12 hours after they were due to.
-  claim every was in old @races {
-    if @now is some(now) and effects.closes_late(was, now) {
-      event is :clock(reading) and reading.jump
-    }
-  }
-
-  // Only an analyst's own events give or withdraw their sign-off.
   claim if succeeds {
     every number, was in old @races {
-      effects.sign_offs_are_genuine(event, @ballots[number], was, @races[number])
+      effects.race_follows(event, @ballots[number], was, @races[number])
     }
   }
 
-  claim if succeeds {
-    every number, was in old @races {
-      effects.signers_follow(event, @ballots[number], was, @races[number])
-    }
-  }
-
-  // The same goes for their confirmation, so neither ever counts for the other.
-  claim if succeeds {
-    every number, was in old @races {
-      effects.confirmations_are_genuine(event, @ballots[number], was, @races[number])
-    }
-  }
-
-  claim if succeeds {
-    every number, was in old @races {
-      effects.confirmers_follow(event, @ballots[number], was, @races[number])
-    }
-  }
-
-  // No confirmation is carried over to other votes, so everyone whose confirmation certifies a race
-  // gave it on the votes that stand.
+  // These stay as a check on those rules, though they mostly follow from them.
   claim every number, was in old @races {
     race = @races[number]
-    race.confirmations.is_empty() or race.figures.totals == was.figures.totals
-  }
-
-  // Only a race's own `recount` and `end_recount` start and end its recount.
-  claim if succeeds {
-    every number, was in old @races {
-      effects.recount_follows(event, @ballots[number], was, @races[number])
-    }
-  }
-
-  // Every race moves to the status that the event leaves it in, and to no other.
-  claim if succeeds {
-    every number, was in old @races {
-      effects.status_follows(event, @ballots[number], was, @races[number])
-    }
-  }
-
-  // A new projection meets `project`, and never comes straight out of a review, or in a recount.
-  claim every number, race in @races {
-    before = (old @races)[number].status
-    if race.status is :projected(winner) and race.status != before {
-      before.is_uncalled() and not race.is_recounting and race.supports(winner, race.policy.project)
-    }
-  }
-
-  // No projection is dropped without a correction, and no correction without being aired.
-  claim every number, was in old @races {
-    status = @races[number].status
-    match was.status {
-      :projected(winner) => status == was.status
-        or status == :certified(winner)
-        or (status is :under_review(some(owed)) and owed.candidate == winner)
-      :under_review(some(_)) => status == was.status
-        or (event is :correction_aired(aired) and aired.race == @ballots[number].name)
-      else => true
-    }
-  }
-
-  // A certified race keeps its figures, and keeps its winner unless a correction is owed for them.
-  claim every number, was in old @races {
-    race = @races[number]
-    if was.status is :certified(winner) {
-      identical(race.figures, was.figures)
-        and (race.status == was.status
-          or (race.status is :under_review(some(owed))
-            and owed.candidate == winner
-            and owed.was_certified))
-    }
+    safeguards.projection_is_earned(was, race)
+      and safeguards.no_correction_is_lost(event, @ballots[number], was, race)
+      and safeguards.certified_result_stands(was, race)
+      and safeguards.confirmations_are_current(was, race)
+      and safeguards.closes_earlier_only_on_purpose(event, was, race)
+      and safeguards.jumps_only_on_purpose(event, was, race)
   }
 
   // Control is only withdrawn once it's in doubt, and its correction is owed until it's aired.
@@ -361,6 +260,15 @@ pub fn Desk.apply(edit self, event: Event) -> List<Subject> fails Refusal {
     :set_clock(now) => {
       @now = now
       for number in 0..@races.size {
+        // This is for the proof of `race_follows`.
+        invariant every at, was in old @races {
+          if at < number {
+            effects.race_follows(event, @ballots[at], was, @races[at])
+          } else {
+            identical(@races[at], was)
+          }
+        }
+
         is_changed = update_race(edit @races[number], :clock(now)) catch _ {
           panic("a race never refuses the clock")
         }
@@ -369,11 +277,11 @@ pub fn Desk.apply(edit self, event: Event) -> List<Subject> fails Refusal {
       }
     }
     :update(number, update) => {
+      // The two steps here settle the claims for this one race. The proof for all of them needs
+      // that.
+      prove every at, ballot in @ballots { event.is_about(ballot.name) == (at == number) }
       is_changed = update_race(edit @races[number], update) catch e { fail Refusal.not_allowed(e) }
-
-      // Settling these for the one race first keeps the proofs about all of them quick.
-      prove effects.signers_follow(event, @ballots[number], (old @races)[number], @races[number])
-      prove effects.confirmers_follow(event, @ballots[number], (old @races)[number], @races[number])
+      prove effects.race_follows(event, @ballots[number], (old @races)[number], @races[number])
       if is_changed { changed.push(:race(number)) }
     }
     :air_control_correction => if not @chamber.correction_aired() {

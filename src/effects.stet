@@ -50,7 +50,23 @@ pub spec fn closes_late(was: Race, now: Moment) -> Bool {
   }
 }
 
-pub spec fn counts_follow(event: Event, ballot: Ballot, was: Race, race: Race) -> Bool {
+// Whether every part of the race is just as an accepted event has to leave it.
+pub spec fn race_follows(event: Event, ballot: Ballot, was: Race, race: Race) -> Bool {
+  counts_follow(event, ballot, was, race)
+    and estimates_follow(event, ballot, was, race)
+    and baselines_follow(event, ballot, was, race)
+    and closes_follow(event, ballot, was, race)
+    and sign_offs_are_genuine(event, ballot, was, race)
+    and signers_follow(event, ballot, was, race)
+    and confirmations_are_genuine(event, ballot, was, race)
+    and confirmers_follow(event, ballot, was, race)
+    and recount_follows(event, ballot, was, race)
+    and status_follows(event, ballot, was, race)
+}
+
+// A count replaces its own district's, and leaves the others alone. So does an estimate, or a
+// closing time.
+spec fn counts_follow(event: Event, ballot: Ballot, was: Race, race: Race) -> Bool {
   race.figures.counts.size == was.figures.counts.size
     and every district, count in race.figures.counts {
       if event is :count(sent) and is_named(ballot, district, sent.race, sent.district) {
@@ -63,7 +79,7 @@ pub spec fn counts_follow(event: Event, ballot: Ballot, was: Race, race: Race) -
     }
 }
 
-pub spec fn estimates_follow(event: Event, ballot: Ballot, was: Race, race: Race) -> Bool {
+spec fn estimates_follow(event: Event, ballot: Ballot, was: Race, race: Race) -> Bool {
   race.figures.estimates.size == was.figures.estimates.size
     and every district, left in race.figures.estimates {
       previous = was.figures.estimates[district]
@@ -77,7 +93,7 @@ pub spec fn estimates_follow(event: Event, ballot: Ballot, was: Race, race: Race
 }
 
 // An estimate belongs to the count that stood when it was given, or to the one that it came with.
-pub spec fn baselines_follow(event: Event, ballot: Ballot, was: Race, race: Race) -> Bool {
+spec fn baselines_follow(event: Event, ballot: Ballot, was: Race, race: Race) -> Bool {
   race.figures.baselines.size == was.figures.baselines.size
     and every district, baseline in race.figures.baselines {
       baseline == match event {
@@ -91,7 +107,7 @@ pub spec fn baselines_follow(event: Event, ballot: Ballot, was: Race, race: Race
     }
 }
 
-pub spec fn closes_follow(event: Event, ballot: Ballot, was: Race, race: Race) -> Bool {
+spec fn closes_follow(event: Event, ballot: Ballot, was: Race, race: Race) -> Bool {
   race.polls.closes.size == was.polls.closes.size and every district, close in race.polls.closes {
     if event is :polls_close(sent) and is_named(ballot, district, sent.race, sent.district) {
       close == sent.at
@@ -102,7 +118,7 @@ pub spec fn closes_follow(event: Event, ballot: Ballot, was: Race, race: Race) -
 }
 
 // A new sign-off only comes from its own analyst's event, for this race and that candidate.
-pub spec fn sign_offs_are_genuine(event: Event, ballot: Ballot, was: Race, race: Race) -> Bool {
+spec fn sign_offs_are_genuine(event: Event, ballot: Ballot, was: Race, race: Race) -> Bool {
   every analyst, given in race.sign_offs {
     if event is :sign_off(sent) and sent.race == ballot.name and sent.analyst == analyst {
       given.candidate < ballot.nominees.size
@@ -114,7 +130,7 @@ pub spec fn sign_offs_are_genuine(event: Event, ballot: Ballot, was: Race, race:
 }
 
 // A sign-off is recorded, and stands until its analyst withdraws it or it lapses.
-pub spec fn signers_follow(event: Event, ballot: Ballot, was: Race, race: Race) -> Bool {
+spec fn signers_follow(event: Event, ballot: Ballot, was: Race, race: Race) -> Bool {
   every analyst: Text {
     race.sign_offs.has(analyst) == match event {
       :sign_off(sent) if sent.race == ballot.name and sent.analyst == analyst => true
@@ -125,7 +141,7 @@ pub spec fn signers_follow(event: Event, ballot: Ballot, was: Race, race: Race) 
 }
 
 // A new confirmation only comes from its own analyst's event, for this race and that candidate.
-pub spec fn confirmations_are_genuine(event: Event, ballot: Ballot, was: Race, race: Race) -> Bool {
+spec fn confirmations_are_genuine(event: Event, ballot: Ballot, was: Race, race: Race) -> Bool {
   every analyst, given in race.confirmations {
     if event is :confirm(sent) and sent.race == ballot.name and sent.analyst == analyst {
       given.candidate < ballot.nominees.size
@@ -137,7 +153,7 @@ pub spec fn confirmations_are_genuine(event: Event, ballot: Ballot, was: Race, r
 }
 
 // A confirmation is recorded, and stands until its analyst withdraws it or it lapses.
-pub spec fn confirmers_follow(event: Event, ballot: Ballot, was: Race, race: Race) -> Bool {
+spec fn confirmers_follow(event: Event, ballot: Ballot, was: Race, race: Race) -> Bool {
   every analyst: Text {
     race.confirmations.has(analyst) == match event {
       :confirm(sent) if sent.race == ballot.name and sent.analyst == analyst => true
@@ -149,7 +165,7 @@ pub spec fn confirmers_follow(event: Event, ballot: Ballot, was: Race, race: Rac
   }
 }
 
-pub spec fn recount_follows(event: Event, ballot: Ballot, was: Race, race: Race) -> Bool {
+spec fn recount_follows(event: Event, ballot: Ballot, was: Race, race: Race) -> Bool {
   race.is_recounting == match event {
     :recount(sent) if sent.race == ballot.name => true
     :end_recount(sent) if sent.race == ballot.name => false
@@ -157,7 +173,7 @@ pub spec fn recount_follows(event: Event, ballot: Ballot, was: Race, race: Race)
   }
 }
 
-pub spec fn status_follows(event: Event, ballot: Ballot, was: Race, race: Race) -> Bool {
+spec fn status_follows(event: Event, ballot: Ballot, was: Race, race: Race) -> Bool {
   ruling: Ruling? = match event {
     :confirm(sent) if sent.race == ballot.name => :confirm
     :retract(sent) if sent.race == ballot.name => :retract
