@@ -7,6 +7,7 @@ import cli
 import io
 import json
 import system
+import ./script { Unwritten }
 
 // Prints what may be said on air about each race and the chamber, as a feed of events changes it.
 data Options {
@@ -25,8 +26,6 @@ type LineCount = Int where it >= 0
 const exit_refused: u8 = 1
 const exit_bad_input: u8 = 2
 const exit_unwritten: u8 = 3
-
-type Unwritten { cause: io.Error }
 
 // Why a restart is refused. Each case holds a line's number.
 type BadRestart =
@@ -71,18 +70,18 @@ fn run(edit desk: Desk, feed: cli.File?, resume: LineCount?, take old_desk: Desk
   // after one.
   claim never uses Console except [io.write_stdout]
   claim before Desk.apply { io.write_stdout never failed }
-  claim if succeeds { write never failed }
+  claim if succeeds { script.write never failed }
 
   var reader = io.reader_or_stdin(feed?.path()), refused = List<Int>()
   if resume is some(last) {
     refused = replay(edit desk, edit reader, last, old_desk)
-    print_script("Resumed after line {last}", desk, desk.subjects(), refused: refused)
+    script.print_resumed(last, refused, desk)
   } else {
-    print_script("At the start", desk, desk.subjects())
+    script.print_start(desk)
   }
 
   has_refused = follow(edit desk, reader, resume else 0)
-  print_script("At the end", desk, desk.subjects())
+  script.print_end(desk)
   if has_refused or not refused.is_empty() { exit_refused } else { 0 }
 }
 
@@ -110,15 +109,11 @@ fn replay(
     }
   }
 
-  if old_desk is some(earlier) and whole_script(earlier) != whole_script(desk) {
+  if old_desk is some(earlier) and script.all_words(earlier) != script.all_words(desk) {
     fail BadRestart.script_differs(last)
   }
 
   refused
-}
-
-fn whole_script(desk: Desk) -> List<Wording> {
-  desk.subjects().map(subject => calldesk.about(desk, subject))
 }
 
 // A bad line mustn't take the desk off the air, so it's reported and the feed goes on. Returns
@@ -127,33 +122,26 @@ fn follow(edit desk: Desk, take reader: io.Reader, lines_read: LineCount) -> Boo
   // No words are lost in silence. Whatever an event changes is written.
   claim if succeeds {
     after Desk.apply returned changed {
-      changed.is_empty() or print_script(subjects: changed) returned _
+      changed.is_empty() or script.print_changes(changed: changed) returned _
     }
   }
 
   // Nor is a line lost in silence.
   claim if succeeds {
-    after take_line(line_number: refused) returned none { print_notice(refused) returned _ }
+    after take_line(line_number: refused) returned none { script.print_notice(refused) returned _ }
   }
 
-  var has_refused = false, line_number = lines_read, tally_words = calldesk.about(desk, :tally)
+  var has_refused = false, line_number = lines_read, last_tally = calldesk.about(desk, :tally)
   reader.each_line(line => {
     line_number += 1
     changed = take_line(edit desk, line_number, line) else {
       has_refused = true
-      print_notice(line_number)
+      script.print_notice(line_number)
       return
     }
 
-    // Certifying a projected race changes the tally, but gives presenters nothing new to say of it.
-    var repeated: Subject? = none
-    if changed.has(:tally) {
-      previous = replace(edit tally_words, calldesk.about(desk, :tally))
-      if previous == tally_words { repeated = :tally }
-    }
-
     if not changed.is_empty() {
-      print_script("After line {line_number}", desk, changed, repeated)
+      script.print_changes(line_number, desk, changed, edit last_tally)
     }
   })
 
@@ -177,42 +165,6 @@ fn apply_line(edit desk: Desk, line: [u8]) -> List<Subject> {
 
   if line.trim().is_empty() { return [] }
   desk.apply(json.decode_strict<Event>(line))
-}
-
-// This has none of the line's text, which a presenter could take for words that they may use.
-fn notice(line_number: Int) -> Text {
-  "NOT FOR AIR: Line {line_number} was refused, and changed nothing.\n"
-}
-
-fn print_notice(line_number: Int) {
-  claim if succeeds { io.write_stdout returned _ }
-
-  write("== After line {line_number}\n{notice(line_number)}")
-}
-
-fn print_script(
-  heading: Str,
-  desk: Desk,
-  subjects: [Subject],
-  skipped: Subject? = none,
-  refused: [Int] = [],
-) {
-  claim if succeeds { io.write_stdout returned _ }
-
-  var script = "== {heading}\n"
-  for line_number in refused { script.add(notice(line_number)) }
-  for subject in subjects {
-    if subject == skipped { continue }
-    words = calldesk.about(desk, subject)
-    if words.correction is some(correction) { script.add("CORRECTION OWED: {correction}\n") }
-    script.add("{words.permitted}\n")
-  }
-
-  write(script)
-}
-
-fn write(script: Str) {
-  io.write_stdout(script) catch e { fail Unwritten { cause: e } }
 }
 
 fn report(exit_code: u8, message: Str) -> u8 {
