@@ -77,6 +77,8 @@ pub proof fn order_is_ignored(
 
   // Each has as many people of every kind as the other.
   more_is_enough(policy, first, second, candidate)
+
+  // So the same holds the other way round.
   more_is_enough(policy, second, first, candidate)
 }
 
