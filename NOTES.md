@@ -41,3 +41,7 @@
 - Control that the holdovers alone settle is projected from the start, before any polls close.
 - A recount can start or end during a review, and a correction that's still owed is then printed again with the race's words.
 - Certifying a projected race doesn't print the tally again, since its words are the same.
+
+### Restarts
+- A restart with `--was` reads no further than the first line that the two setups disagree on, and standard error gives the lines that the new setup has refused up to then. A line that both refuse is no disagreement, even if their reasons differ.
+- The order of the races and of the parties is part of the script, so a restart with `--was` can't change it.
