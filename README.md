@@ -107,14 +107,14 @@ A rule that's proved holds for every setup and every run of events. One that's t
 The proofs cover one run with one setup, and begin once the JSON has been read. These things are proved:
 
 - **No race is called early.** None is too close, leaning, projected or certified before its last polls close, by the feed's clock.
-- **A call has the votes.** A lean or a projection meets your margin for it, and is never for someone who is tied or behind.
+- **A call has the votes.** A lean or a projection meets your margin for leaning, or for keeping a projection, and is never for someone who is tied or behind.
 - **A call has its people.** A projection has the required sign-offs for its winner, from separate names on the roster. Nobody fills two places, and only a stand-in counts outside their own role. A sign-off that's withdrawn or has lapsed doesn't count.
-- **A certified result is final.** It has the required confirmations, all given on the votes that stand, with nothing uncounted and nobody ahead of the winner. Its figures and its winner can't change while it's certified.
-- **No call is held back.** Outside a review or a recount, a race leans or is projected as soon as it has what it needs. It's too close exactly when the rules below say so.
+- **A certified result has been confirmed.** It has the required confirmations, all given on the votes that stand, with nothing uncounted and nobody ahead of the winner. Its figures and its winner can't change while it's certified.
+- **No call is held back.** Outside a review or a recount, a race that isn't certified leans or is projected as soon as it has what it needs. A race is too close exactly when the rules below say so.
 - **No correction is lost.** Withdrawing a projection, of a race or of control, or a certified result makes a correction owed until the feed says that it was aired.
 - **No vote or seat is counted twice.** A district's new count replaces its previous one. A race that's too close or under review counts for no party, and the seat categories add up to the chamber's size.
 - **Control is only projected when it's settled,** however the seats that aren't projected or certified turn out.
-- **An event does only what it says.** It's accepted exactly when the rules below allow it, and changes nothing if it's refused. Apart from the clock, it leaves alone every race that it doesn't name.
+- **An event does only what it says.** It's accepted exactly when its names are known and the feed's rules allow it, and changes nothing if it's refused. Apart from the clock, it leaves alone every race that it doesn't name.
 - **The words match the call.** A lean, a projection, a certified result and a race's correction each name the right candidate and party. Only a certified winner is said to have won. Apart from a correction, the words name no candidate in any other race, and only give control to the party that's projected to have it.
 - **The command doesn't fall silent.** It writes to the script after each new line that's refused, or that changes a race's status or recount, the tally or control. It takes no more events once a write has failed, and writes no script while it replays a restart's old lines.
 - **No event crashes the desk,** unless its 128-bit arithmetic overflows, which is checked as it runs.
